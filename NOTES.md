@@ -1,0 +1,21 @@
+# Notes
+
+## Open questions about the spec
+1. **Is a recorder's "known clock error" a bound or an offset?** It's taken as a bound: 20 means that the clock is within 20 ms of the truth, either way. The "clock tolerance" of two recorders is the sum of their bounds. A negative error is refused, and no time is ever shifted, so a known offset has to be taken out of the files first.
+2. **What is a site, and where does a call count if two sites hear it?** Each recorder names its site. A call counts once, at the site of its most confident detection, so that sites can be added up. A tie goes to the earlier detection, and then to the recorder whose name sorts first.
+3. **What if A matches B and B matches C, but A doesn't match C?** The spec asks both that matching detections merge and that every pair in a merged detection matches. The second wins. Detections are taken in order of the earliest that they could have happened (time less clock error), and each joins the oldest merged detection that it wholly matches. Another grouping could sometimes give a lower count.
+4. **Is a confidence exactly at the floor kept?** The spec only speaks of above and below. It's kept.
+5. **What is the hearing range?** The spec gives no figure, so the caller has to. It's the greatest distance between two recorders that can hear the same bird.
+
+## Rules that must always hold
+1. No detection is lost or used twice. One below the confidence floor is set aside, and any other is in exactly one merged detection.
+2. Two birds aren't passed off as one. A merged detection has one species, and at most one detection from each recorder.
+3. Every two detections in a merged detection come from recorders within hearing range, and their times differ by no more than the sound's travel time plus the clock tolerance.
+4. One call isn't counted twice. No two merged detections are left apart if rules 2 and 3 would let them be one.
+5. Each merged detection counts once, under its species, at one site that heard it.
+6. Only files inside the given survey folder are read, and nothing is written.
+7. A survey is loaded whole or not at all. A file or a row that can't be used is an error, and never a lower count.
+
+## Other rules
+- The distance between two recorders is rounded to the nearest millimetre, so that a grid whose spacing equals the hearing range is in range wherever its origin is.
+- The order of files and rows makes no difference to the merged detections or the counts.

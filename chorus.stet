@@ -1,0 +1,4 @@
+// Counts the birds in a survey by a grid of sound recorders, so that a call which several
+// recorders heard is counted once.
+
+pub module
