@@ -2,3 +2,5 @@
 // recorders heard is counted once.
 
 pub module
+
+part detections, matching

@@ -1,0 +1,35 @@
+// Recorders, and what they detect.
+
+part of chorus
+
+// A species code, or the name of a recorder or a site. Names are compared exactly.
+pub type Name = Text where not it.is_empty(), "can't be blank"
+
+pub type Confidence = F64 where 0.0 <= it <= 1.0, "has to be from 0 to 1"
+
+// The most that a clock may be wrong by, in either direction.
+pub type ClockErrorMs = Int where it >= 0, "can't be negative"
+
+// A place on a flat map, in metres from any origin that the whole survey shares.
+pub data Position { x: F64, y: F64 }
+
+pub Position is vector
+
+pub data Recorder { name: Name, site: Name, position: Position, clock_error_ms: ClockErrorMs }
+  where position.x.is_finite() and position.y.is_finite()
+
+// One row of a recorder's file. The time is by that recorder's clock, and is counted from any
+// moment that the whole survey shares.
+pub data Detection {
+  recorder: Frozen<Recorder>,
+  species: Name,
+  time_ms: Int,
+  confidence: Confidence,
+}
+
+// Returns the distance to the nearest millimetre, or none if that's too large for an Int. Without
+// the rounding, recorders at 28.3 and 128.3 would be slightly more than 100 m apart.
+fn distance_mm(from: Position, to: Position) -> Int? {
+  offset = (to - from) * 1000.0
+  (offset.x * offset.x + offset.y * offset.y).sqrt().round().to_int(0, Int.max_value())
+}
