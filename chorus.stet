@@ -3,4 +3,4 @@
 
 pub module
 
-part detections, matching
+part detections, matching, merging

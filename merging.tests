@@ -1,0 +1,103 @@
+import random
+
+test "a call that three recorders heard is one merged detection" {
+  heard = [
+    wren(recorder_at("c", 0.0, 50.0), 1000),
+    wren(recorder_at("a", 0.0), 1100),
+    wren(recorder_at("b", 50.0), 1180),
+  ]
+
+  [call] = merge(heard, usual) else panic("there should be one call")
+  expect call.species() == "WREN" and call.time_ms() == 1000
+  expect call.recorders() == ["a", "b", "c"]
+}
+
+test "nothing heard is no calls" { expect merge([], usual).is_empty() }
+
+test "a chain of neighbours doesn't join recorders that are out of range" {
+  heard = [
+    wren(recorder_at("a", 0.0), 0),
+    wren(recorder_at("b", 80.0), 10),
+    wren(recorder_at("c", 160.0), 20),
+  ]
+
+  expect described(merge(heard, usual)) == ["a@0 b@10", "c@20"]
+}
+
+test "a detection has to be within the window of every member, and not just the first" {
+  // b and c stand together, so they can't hear one call 150 ms apart.
+  heard = [
+    wren(recorder_at("a", 0.0), 0),
+    wren(recorder_at("b", 80.0), 50),
+    wren(recorder_at("c", 81.0), 200),
+  ]
+
+  expect described(merge(heard, usual)) == ["a@0 b@50", "c@200"]
+}
+
+test "the notes of a quick song are paired in order" {
+  // b@190 is nearer to a@150, but taking that would leave a@0 and b@340 as two more calls.
+  a = recorder_at("a", 0.0)
+  b = recorder_at("b", 68.6)
+  heard = [wren(a, 0), wren(a, 150), wren(b, 190), wren(b, 340)]
+  expect described(merge(heard, usual)) == ["a@0 b@190", "a@150 b@340"]
+}
+
+test "a row that's repeated is two calls" {
+  twice = wren(recorder_at("a", 0.0), 7)
+  expect described(merge([twice, twice], usual)) == ["a@7", "a@7"]
+}
+
+test "a poor clock's detection still finds its call after many others have passed" {
+  poor = recorder_at("poor", 0.0, clock_error_ms: 60_000)
+  far = recorder_at("far", 5000.0)
+  var heard = List.filled_by(50, i => wren(far, 1000 * (i + 1)))
+  heard.append([wren(poor, 0), wren(recorder_at("near", 10.0), 59_000)])
+  calls = described(merge(heard, usual))
+  expect calls.size == 51 and calls[0] == "near@59000 poor@0"
+}
+
+test "calls come in order of time, and then of species" {
+  a = recorder_at("a", 0.0)
+  heard = [wren(a, 9), wren(a, -5), Detection { ..wren(a, 9), species: "ROBIN" }]
+  expect merge(heard, usual).map(call => "{call.species()}@{call.time_ms()}")
+    == ["WREN@-5", "ROBIN@9", "WREN@9"]
+}
+
+// The rule as SPEC.md words it, in plain floats. It shares nothing with the package's code.
+fn plainly_match(a: Detection, b: Detection) -> Bool {
+  dx = a.recorder.position.x - b.recorder.position.x
+  dy = a.recorder.position.y - b.recorder.position.y
+  metres = (dx * dx + dy * dy).sqrt()
+  window_ms = metres / 343.0 * 1000.0 + F64(a.recorder.clock_error_ms + b.recorder.clock_error_ms)
+  a.species == b.species
+    and a.recorder.name != b.recorder.name
+    and metres <= 100.0 + 1e-9
+    and F64((a.time_ms - b.time_ms).abs()) <= window_ms + 1e-9
+}
+
+// Tries each detection against every call so far, with none ever closed.
+fn plainly_merged(detections: [Detection]) -> List<MergedDetection> {
+  var calls = List<MergedDetection>()
+  in_order = detections.sorted_by(d => (d.time_ms - d.recorder.clock_error_ms, d.recorder.name[..]))
+  for next in in_order {
+    match calls.find_where(call => call.detections.all(member => plainly_match(member, next))) {
+      some(at) => calls[at].detections.push(next)
+      none => calls.push(MergedDetection { detections: [next] })
+    }
+  }
+
+  calls
+}
+
+test "merging agrees with a plain version" (rows: List<Row>) {
+  heard = detections_of(rows)
+  expect described(merge(heard, usual)).sorted() == described(plainly_merged(heard)).sorted()
+}
+
+test "the order of the input makes no difference" (rows: List<Row>, seed: u32) {
+  heard = detections_of(rows)
+  var shuffled = copy heard, rng = random.new(seed)
+  rng.shuffle(edit shuffled)
+  expect merge(shuffled, usual) == merge(heard, usual)
+}
