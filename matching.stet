@@ -33,6 +33,8 @@ fn Detection.latest_ms(self) -> i128 { i128(@time_ms) + @recorder.clock_error_ms
 
 // The same rule in the survey's own terms, for claims.
 pub spec fn is_match(a: Detection, b: Detection, settings: Settings) -> Bool {
+  opaque
+
   distance = distance_mm(a.recorder.position, b.recorder.position) else return false
   gap_ms = (a.time_ms - b.time_ms).abs()
   tolerance_ms = a.recorder.clock_error_ms + b.recorder.clock_error_ms

@@ -21,32 +21,108 @@ pub fn MergedDetection.time_ms(self) -> Int {
 
 // Returns the calls in order of time, and then of species.
 fn merge(take detections: List<Detection>, settings: Settings) -> List<MergedDetection> {
+  claim every detection: Detection {
+    times_used(result, detection) == (old detections).count_of(detection)
+  }
+
+  claim every call in result { is_one_call(call, settings) }
+  claim has_no_split_call(result, settings)
+
   // The last two keys only break ties, so that the order of the input makes no difference.
   detections.sort_by(d => (d.species[..], d.earliest_ms(), d.recorder.name[..], -d.confidence))
+  var calls = sweep(detections, settings)
+  spec unsorted = calls
+  calls.sort_by_int(call => call.time_ms())
+  proof permutation_all_pairs(calls, unsorted, (a, b) => must_stay_apart(a, b, settings))
+  calls
+}
 
-  // `open` has the positions of the calls that a detection might still join, oldest first. Joining
-  // the oldest, and not the nearest in time, keeps the notes of a quick song paired in order.
+// Takes the detections in order, and keeps only the recent calls open for them to join.
+fn sweep(take detections: List<Detection>, settings: Settings) -> List<MergedDetection> {
+  proved require is_in_sweep_order(detections)
+  claim every detection: Detection {
+    times_used(result, detection) == (old detections).count_of(detection)
+  }
+
+  claim every call in result { is_one_call(call, settings) }
+  claim has_no_split_call(result, settings)
+
   var calls = List<MergedDetection>(), open = List<Size>()
-  for detection in take detections {
-    open.retain(at => not is_out_of_reach(calls[at].detections[0], detection, settings))
-    if open.first_where(at => calls[at].accepts(detection, settings)) is some(at) {
-      calls[at].detections.push(detection)
+  for done, next in take detections {
+    invariant every detection: Detection {
+      times_used(calls, detection) == (old detections)[..done].count_of(detection)
+    }
+
+    invariant every at in open { at < calls.size }
+    invariant every call in calls { is_one_call(call, settings) }
+    invariant has_no_split_call(calls, settings)
+    invariant every call in calls {
+      every later in (old detections)[done..] { is_in_order(call.detections[0], later) }
+    }
+
+    invariant every at, call in calls {
+      open.has(at) or every later in (old detections)[done..] {
+        is_out_of_reach(call.detections[0], later, settings)
+      }
+    }
+
+    spec before = calls
+    spec joiner = next
+    open.retain(at => not is_out_of_reach(calls[at].detections[0], next, settings))
+
+    // Joining the oldest call, and not the nearest in time, pairs a quick song's notes in order.
+    if open.first_where(at => calls[at].accepts(next, settings)) is some(at) {
+      calls[at].detections.push(next)
+      proof joining_keeps_rules(before, calls, at, joiner, settings)
     } else {
       open.push(calls.size)
-      calls.push(MergedDetection { detections: [detection] })
+      calls.push(MergedDetection { detections: [next] })
+      proof starting_keeps_rules(before, calls, joiner, settings)
     }
   }
 
-  calls.sort_by_int(call => call.time_ms())
   calls
 }
 
 fn MergedDetection.accepts(self, detection: Detection, settings: Settings) -> Bool {
+  claim result == every member in @detections { is_match(member, detection, settings) }
+
   @detections.all(member => could_be_one_call(member, detection, settings))
 }
 
 // Whether neither `next` nor anything that's sorted after it can match `earlier`.
 fn is_out_of_reach(earlier: Detection, next: Detection, settings: Settings) -> Bool {
+  claim if result { not is_match(earlier, next, settings) }
+
   longest_travel_ms = settings.hearing_range_m.units / settings.speed_of_sound
   earlier.species != next.species or earlier.latest_ms() + longest_travel_ms < next.earliest_ms()
+}
+
+pub spec fn times_used(calls: [MergedDetection], detection: Detection) -> Int {
+  calls.sum(call => call.detections.count_of(detection))
+}
+
+// Every two of its detections match.
+pub spec fn is_one_call(call: MergedDetection, settings: Settings) -> Bool {
+  every j in 0..call.detections.size {
+    every i in 0..j { is_match(call.detections[i], call.detections[j], settings) }
+  }
+}
+
+// No two of the calls could be one.
+pub spec fn has_no_split_call(calls: [MergedDetection], settings: Settings) -> Bool {
+  every i, first in calls {
+    every j, second in calls { i == j or must_stay_apart(first, second, settings) }
+  }
+}
+
+// Both orders are named only because the prover can't see that a float distance is symmetric.
+pub spec fn must_stay_apart(
+  first: MergedDetection,
+  second: MergedDetection,
+  settings: Settings,
+) -> Bool {
+  any a in first.detections {
+    any b in second.detections { not (is_match(a, b, settings) and is_match(b, a, settings)) }
+  }
 }
