@@ -3,4 +3,4 @@
 
 pub module
 
-part detections, matching, merging, proofs/merging
+part detections, matching, merging, counting, proofs/merging

@@ -5,7 +5,11 @@ part of chorus
 // One call, with a detection from each recorder that heard it.
 pub type MergedDetection { pub readonly detections: List<Detection> } where detections.size > 0
 
-pub fn MergedDetection.species(self) -> Str { @detections[0].species }
+pub fn MergedDetection.species(self) -> Str {
+  claim any detection in @detections { detection.species == result }
+
+  @detections[0].species
+}
 
 // Returns the names of the recorders that heard the call, in order of name.
 pub fn MergedDetection.recorders(self) -> List<Name> {
@@ -27,6 +31,7 @@ fn merge(take detections: List<Detection>, settings: Settings) -> List<MergedDet
 
   claim every call in result { is_one_call(call, settings) }
   claim has_no_split_call(result, settings)
+  claim result.size <= old detections.size
 
   // The last two keys only break ties, so that the order of the input makes no difference.
   detections.sort_by(d => (d.species[..], d.earliest_ms(), d.recorder.name[..], -d.confidence))
@@ -46,6 +51,7 @@ fn sweep(take detections: List<Detection>, settings: Settings) -> List<MergedDet
 
   claim every call in result { is_one_call(call, settings) }
   claim has_no_split_call(result, settings)
+  claim result.size <= old detections.size
 
   var calls = List<MergedDetection>(), open = List<Size>()
   for done, next in take detections {

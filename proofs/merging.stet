@@ -1,4 +1,4 @@
-// Why each step of the sweep keeps the rules.
+// Lemmas about merged detections, and why each step of the sweep keeps the rules.
 
 part of chorus
 
@@ -54,4 +54,20 @@ proof fn starting_keeps_rules(
   prove identical(started.detections[0], next)
   prove every call in before { must_stay_apart(call, started, settings) }
   prove every call in before { must_stay_apart(started, call, settings) }
+}
+
+proof fn used_species_has_a_call(calls: [MergedDetection], heard: Detection, settings: Settings) {
+  require times_used(calls, heard) >= 1, every call in calls { is_one_call(call, settings) }
+  claim any call in calls { call.species() == heard.species }
+
+  prove any call in calls { call.detections.count_of(heard) >= 1 }
+  prove every call in calls {
+    every member in call.detections { member.species == call.species() }
+  }
+
+  prove every call in calls {
+    if call.detections.count_of(heard) >= 1 {
+      any member in call.detections { identical(member, heard) }
+    }
+  }
 }

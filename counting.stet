@@ -1,0 +1,109 @@
+// Sets doubtful detections aside, merges the rest and counts the calls.
+
+part of chorus
+
+pub type Tally {
+  // The calls, in order of time and then of species.
+  pub readonly merged: List<MergedDetection>,
+  // The number of calls for each (site, species) that has any, in order of site and then species.
+  pub readonly counts: Map<(Text, Text), Int>,
+  // The detections below the confidence floor, in the order in which they were given.
+  pub readonly set_aside: List<Detection>,
+}
+
+pub fn tally(detections: [Detection], settings: Settings) -> Tally {
+  // No detection is lost, made up or used twice.
+  claim identical(
+    result.set_aside,
+    detections.filter(d => d.confidence < settings.confidence_floor),
+  )
+  claim every detection: Detection {
+    times_used(result.merged, detection)
+      == if detection.confidence < settings.confidence_floor {
+        0
+      } else {
+        detections.count_of(detection)
+      }
+  }
+
+  // Two birds aren't passed off as one, and one call isn't counted twice.
+  claim every call in result.merged { is_one_call(call, settings) }
+  claim has_no_split_call(result.merged, settings)
+
+  // The counts are of those calls, so adding up the sites counts none of them twice.
+  claim every site: Text {
+    every species: Text {
+      result.count(site, species)
+        == result.merged.count(call => call.site() == site and call.species() == species)
+    }
+  }
+
+  claim result.counts.values().sum() == result.merged.size
+
+  // However calls are grouped, the total is never more than adding up the files would give, and a
+  // species that was clearly heard is never missing from the counts.
+  claim result.counts.values().sum()
+    <= detections.count(d => d.confidence >= settings.confidence_floor)
+  claim every heard in detections {
+    if heard.confidence >= settings.confidence_floor {
+      any call in result.merged { result.count(call.site(), heard.species) >= 1 }
+    }
+  }
+
+  merged = merge(detections.filter(d => d.confidence >= settings.confidence_floor), settings)
+  prove every heard in detections {
+    if heard.confidence >= settings.confidence_floor {
+      any call in merged { call.species() == heard.species }
+    }
+  } by {
+    used_species_has_a_call(merged, heard, settings)
+  }
+
+  set_aside = detections.filter(d => d.confidence < settings.confidence_floor)
+  Tally { counts: count_calls(merged), merged, set_aside }
+}
+
+// Returns the number of calls of a species at a site, which is 0 if there were none.
+pub fn Tally.count(self, site: Str, species: Str) -> Int {
+  @counts.get((copy site, copy species)) else 0
+}
+
+// Returns the site that the call counts for, which is that of its most confident detection. A tie
+// goes to the earlier one, and then to the recorder whose name sorts first.
+pub fn MergedDetection.site(self) -> Str {
+  claim any best in @detections {
+    result == best.recorder.site
+      and every other in @detections { other.confidence <= best.confidence }
+  }
+
+  best = @detections.min_by(d => (-d.confidence, d.time_ms, d.recorder.name[..]))
+    else panic("a call has a detection")
+  best.recorder.site
+}
+
+fn count_calls(calls: [MergedDetection]) -> Map<(Text, Text), Int> {
+  claim every key: (Text, Text) {
+    (result.get(key) else 0)
+      == calls.count(call => call.site() == key.0 and call.species() == key.1)
+  }
+
+  claim result.values().sum() == calls.size
+
+  var keys: List<(Text, Text)> = calls.map(call => (copy call.site(), copy call.species()))
+  prove every key: (Text, Text) {
+    keys.count(k => k == key)
+      == calls.count(call => call.site() == key.0 and call.species() == key.1)
+  }
+
+  keys.sort()
+  var counts = Map<(Text, Text), Int>()
+  for done, next in keys {
+    invariant every key: (Text, Text) {
+      (counts.get(key) else 0) == keys[..done].count(k => k == key)
+    }
+
+    counts.increment(next)
+  }
+
+  counts
+}
