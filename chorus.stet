@@ -3,4 +3,8 @@
 
 pub module
 
-part detections, matching, merging, counting, proofs/merging
+import csv
+import grants
+import io
+
+part detections, matching, merging, counting, loading, proofs/merging

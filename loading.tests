@@ -1,0 +1,152 @@
+import file_details
+import system { FakeDisk }
+
+const recorders_header = "recorder,site,x_m,y_m,clock_error_ms\n"
+const detections_header = "species,time_ms,confidence\n"
+
+fn disk_with_survey() -> FakeDisk {
+  var disk = FakeDisk.new()
+  disk.write_file("survey/recorders.csv", "{recorders_header}b,oak,68.6,-2,25\na,ash,0,0,10\n")
+  disk.write_file("survey/a.csv", "{detections_header}WREN,900,0.9\nROBIN,100,0.25\n")
+  disk.write_file("survey/b.csv", "{detections_header}WREN,1000,1\n")
+  disk.write_file("outside.csv", "{detections_header}DODO,0,1\n")
+  disk
+}
+
+with Fs, Disk, FileInfo, FileControl = disk_with_survey()
+
+fn loaded() -> Survey { load(grants.readable("survey")) }
+
+fn rows_loaded() -> List<Text> {
+  loaded().detections.map(d => "{d.recorder.name} {d.species} {d.time_ms} {d.confidence}")
+}
+
+fn refusal() -> Text {
+  _ = loaded() catch error { return "{error}" }
+  "it loaded"
+}
+
+const all_rows: List<Text> = ["a WREN 900 0.9", "a ROBIN 100 0.25", "b WREN 1000 1"]
+
+test "every row of every file is loaded, with its recorder, and nothing is written" {
+  changes_before = Fs.changes_tried
+  survey = loaded()
+  expect survey.recorders
+    == [recorder_at("b", 68.6, -2.0, 25, "oak"), recorder_at("a", 0.0, 0.0, 10, "ash")]
+  expect survey.detections[2] == wren(survey.recorders[0], 1000, 1.0)
+  expect rows_loaded() == all_rows
+  expect Fs.changes_tried == changes_before
+}
+
+test "a spreadsheet's file loads, whatever its columns' order" {
+  Fs.write_file(
+    "survey/b.csv",
+    "\u{feff}confidence, note, species, time_ms\r\n1,\"loud, close\", WREN , 1000\r\n,,,\r\n\r\n",
+  )
+  expect rows_loaded() == all_rows
+}
+
+test "a recorder that heard nothing has just a header" {
+  Fs.write_file("survey/b.csv", detections_header)
+  expect loaded().recorders.size == 2 and rows_loaded() == all_rows[..2]
+}
+
+test "other files, hidden files and subfolders are left alone" {
+  name = each("notes.txt", "csv", "a.wav", "._a.csv", "results/counts.csv")
+  Fs.write_file("survey/{name}", [0xff, 0])
+  expect rows_loaded() == all_rows
+}
+
+test "an extension may be in capitals" {
+  io.rename("survey/b.csv", "survey/b.CSV")
+  expect rows_loaded() == all_rows
+}
+
+test "the files have to match the recorders, one for one" {
+  Fs.write_file("survey/c.csv", detections_header)
+  expect refusal() == "c.csv: recorders.csv has no recorder named c"
+
+  io.rename("survey/c.csv", "survey/b.CSV")
+  expect refusal() == "b.csv: recorder b already has a detection file"
+
+  io.remove("survey/b.CSV")
+  io.remove("survey/b.csv")
+  expect refusal() == "recorders.csv: recorder b has no detection file, which would be b.csv"
+}
+
+test "a recorder can't be listed twice" {
+  Fs.write_file("survey/recorders.csv", "{recorders_header}a,ash,0,0,0\nb,oak,1,1,0\na,elm,5,5,0\n")
+  expect refusal() == "recorders.csv: recorder a is listed twice"
+}
+
+test "a bad detection is refused, with its line and column" {
+  (row, column) = each(
+    (" ,5,0.5", "species"),
+    ("WREN,5.5,0.5", "time_ms"),
+    ("WREN,,0.5", "time_ms"),
+    ("WREN,9223372036854775808,0.5", "time_ms"),
+    ("WREN,5,85", "confidence"),
+    ("WREN,5,-0.1", "confidence"),
+    ("WREN,5,NaN", "confidence"),
+  )
+
+  Fs.write_file("survey/b.csv", "{detections_header}WREN,1,1\n{row}\n")
+  expect loaded() fails SurveyError { file: "b.csv", problem: :bad_cell(error) }
+    and error.line == 3
+    and error.column == column
+}
+
+test "a bad recorder is refused, with its line and column" {
+  (row, column) = each(
+    (",oak,0,0,0", "recorder"),
+    ("b,,0,0,0", "site"),
+    ("b,oak,inf,0,0", "x_m"),
+    ("b,oak,1e999,0,0", "x_m"),
+    ("b,oak,0,NaN,0", "y_m"),
+    ("b,oak,0,0,-40", "clock_error_ms"),
+  )
+
+  Fs.write_file("survey/recorders.csv", "{recorders_header}a,ash,0,0,0\n{row}\n")
+  expect loaded() fails SurveyError { file: "recorders.csv", problem: :bad_cell(error) }
+    and error.line == 3
+    and error.column == column
+}
+
+test "a file with no header isn't taken for a silent recorder" {
+  Fs.write_file("survey/b.csv", each("", "WREN,1000,1\n"))
+  expect loaded() fails SurveyError { file: "b.csv", problem: :bad_cell(_) }
+}
+
+test "a row that's cut short is refused" {
+  Fs.write_file("survey/b.csv", "{detections_header}WREN,10")
+  expect loaded() fails SurveyError {
+    file: "b.csv",
+    problem: :bad_csv(csv.ParseError { line: 2, kind: :wrong_cell_count }),
+  }
+}
+
+test "a file that can't be read fails the whole survey" {
+  Fs.denied = [each("survey/recorders.csv", "survey/b.csv")]
+  expect loaded() fails io.Error { reason: :denied, .. }
+}
+
+test "a link can't lead out of the folder" {
+  io.remove("survey/b.csv")
+  file_details.make_symlink(each("../outside.csv", "/here/outside.csv"), "survey/b.csv")
+  expect loaded() fails io.Error { reason: :denied, .. }
+}
+
+test "a recorder's name can't lead out of the folder" {
+  Fs.write_file(
+    "survey/recorders.csv",
+    "{recorders_header}a,x,0,0,0\nb,x,0,0,0\n../outside,x,0,0,0\n",
+  )
+  expect loaded() fails SurveyError { problem: :no_file("../outside"), .. }
+}
+
+test "a failing disk gives the whole survey or an error" {
+  simulate(() => {
+    rows = rows_loaded() catch io.Error(_) { return }
+    expect rows == all_rows
+  })
+}
