@@ -1,0 +1,42 @@
+// These see only what a user's tests would.
+
+import chorus
+import grants
+import system { FakeDisk }
+
+with chorus
+
+fn tally_of(folder: Path) -> chorus.Tally {
+  chorus.tally(chorus.load(grants.readable(folder)).detections, chorus.fake_settings)
+}
+
+fn counts_in(folder: Path) -> List<Text> {
+  tally_of(folder).counts.map(((site, species), calls) => "{site} {species} {calls}")
+}
+
+test "the pair hears one wren" {
+  expect counts_in("surveys/pair") == ["copse WREN 1"]
+  expect tally_of("surveys/pair").merged[0].recorders() == ["a", "b"]
+  expect tally_of("surveys/pair").set_aside.map(detection => detection.species) == ["ROBIN"]
+}
+
+test "the ends of the line don't merge" {
+  expect counts_in("surveys/line") == ["ride CUCKOO 2"]
+  expect tally_of("surveys/line").merged.map(call => call.recorders().join("+")) == ["a+b", "c"]
+}
+
+test "two sites share a wren, and count it once" {
+  expect counts_in("surveys/two_sites") == ["ash ROBIN 1", "ash WREN 1", "oak WREN 2"]
+  expect tally_of("surveys/two_sites").merged[0].recorders() == ["a", "b", "c"]
+  expect tally_of("surveys/two_sites").set_aside.size == 1
+}
+
+fn own_disk() -> FakeDisk {
+  var disk = FakeDisk.new()
+  chorus.write_fake_survey(edit disk, "mine", [("n,fen,0,0,0", ["BITTERN,5,1"])])
+  disk
+}
+
+test "a test can have a survey of its own" with Fs, Disk, FileInfo, FileControl = own_disk() {
+  expect counts_in("mine") == ["fen BITTERN 1"]
+}
