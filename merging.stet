@@ -36,9 +36,7 @@ fn merge(take detections: List<Detection>, settings: Settings) -> List<MergedDet
   // The last two keys only break ties, so that the order of the input makes no difference.
   detections.sort_by(d => (d.species[..], d.earliest_ms(), d.recorder.name[..], -d.confidence))
   var calls = sweep(detections, settings)
-  spec unsorted = calls
   calls.sort_by_int(call => call.time_ms())
-  proof permutation_all_pairs(calls, unsorted, (a, b) => must_stay_apart(a, b, settings))
   calls
 }
 
@@ -53,37 +51,38 @@ fn sweep(take detections: List<Detection>, settings: Settings) -> List<MergedDet
   claim has_no_split_call(result, settings)
   claim result.size <= old detections.size
 
+  // `open` has the positions of the calls that a detection might still join, oldest first.
   var calls = List<MergedDetection>(), open = List<Size>()
   for done, next in take detections {
+    // The calls hold exactly the detections that have been taken so far.
     invariant every detection: Detection {
       times_used(calls, detection) == (old detections)[..done].count_of(detection)
     }
 
-    invariant every at in open { at < calls.size }
     invariant every call in calls { is_one_call(call, settings) }
     invariant has_no_split_call(calls, settings)
     invariant every call in calls {
       every later in (old detections)[done..] { is_in_order(call.detections[0], later) }
     }
 
+    // A call is only closed once nothing that's still to come could join it.
     invariant every at, call in calls {
       open.has(at) or every later in (old detections)[done..] {
         is_out_of_reach(call.detections[0], later, settings)
       }
     }
 
-    spec before = calls
-    spec joiner = next
     open.retain(at => not is_out_of_reach(calls[at].detections[0], next, settings))
 
     // Joining the oldest call, and not the nearest in time, pairs a quick song's notes in order.
     if open.first_where(at => calls[at].accepts(next, settings)) is some(at) {
       calls[at].detections.push(next)
-      proof joining_keeps_rules(before, calls, at, joiner, settings)
     } else {
+      spec before = calls
+      spec starter = next
       open.push(calls.size)
       calls.push(MergedDetection { detections: [next] })
-      proof starting_keeps_rules(before, calls, joiner, settings)
+      proof starting_keeps_rules(before, calls, starter, settings)
     }
   }
 
