@@ -6,6 +6,7 @@
 3. **What if A matches B and B matches C, but A doesn't match C?** The spec asks both that matching detections merge and that every pair in a merged detection matches. The second wins. Detections are taken in order of the earliest that they could have happened (time less clock error), and each joins the oldest merged detection that it wholly matches. Another grouping could sometimes give a lower count.
 4. **Is a confidence exactly at the floor kept?** The spec only speaks of above and below. It's kept.
 5. **What is the hearing range?** The spec gives no figure, so the caller has to. It's the greatest distance between two recorders that can hear the same bird.
+6. **What do the files look like?** The spec gives no format, so README.md defines one in CSV. Each recorder has exactly one file, directly in the survey folder, and subfolders aren't searched.
 
 ## Rules that must always hold
 1. No detection is lost or used twice. One below the confidence floor is set aside, and any other is in exactly one merged detection.
@@ -18,4 +19,5 @@
 
 ## Other rules
 - The distance between two recorders is rounded to the nearest millimetre, so that a grid whose spacing equals the hearing range is in range wherever its origin is.
-- The order of files and rows makes no difference to the merged detections or the counts.
+- Two identical rows in one file are two calls.
+- A file of zero bytes is refused, since it may be a copy that failed.

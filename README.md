@@ -1,2 +1,93 @@
 # Dawn Chorus Tally
 A Stet package that counts the birds in a survey by a grid of sound recorders, so that a call which several recorders heard is counted once.
+
+## Using it
+Add the package to your program with `stet add PATH_TO_THIS_FOLDER birds/chorus`, and put `may use files.read` under its entry in package.stet. That lets it read only the folders that you hand it. If your program has a `limits` block there, that has to allow the folder too, as in `may read survey`.
+
+```stet
+import birds/chorus
+import grants
+
+fn main() {
+  survey = chorus.load(grants.readable("survey"))
+  settings = chorus.Settings { hearing_range_m: 100, confidence_floor: 0.5 }
+  tally = chorus.tally(survey.detections, settings)
+  for (site, species), calls in tally.counts { Console.print("{site}: {calls} {species}") }
+}
+```
+
+With a copy of demo/survey as the folder, that prints:
+
+    Oak Wood: 2 ROBIN
+    Oak Wood: 1 WREN
+    Streamside: 1 BLACKBIRD
+    Streamside: 1 WREN
+
+demo/main.stet also prints each call. Build it with `stet build demo/main.stet -o tmp/demo`, and run `tmp/demo demo/survey`.
+
+| Setting | Meaning |
+|-|-|
+| `hearing_range_m` | The greatest distance between two recorders that can hear the same bird. That can be twice as far as a song carries. |
+| `confidence_floor` | From 0 to 1. A detection below it is set aside, and one exactly at it is kept. |
+| `speed_of_sound` | In whole metres per second. It's 343 unless you say otherwise. |
+
+| In a tally | What it holds |
+|-|-|
+| `merged` | The calls, in order of time. Each has `species()`, `time_ms()`, `site()`, the names of its `recorders()`, and its `detections`. |
+| `counts`, `count(site, species)` | The number of calls for each site and species. These are calls and not birds, so a wren that sings twice counts twice. |
+| `set_aside` | The detections below the floor. |
+
+`tally` reads no files, so you can filter the detections first, or build your own from another format. It tells recorders apart by name.
+
+## A survey folder
+recorders.csv lists the recorders. Positions are in metres on a flat map, and a clock error of 15 means that the clock is within 15 ms of the truth, either way.
+
+    recorder,site,x_m,y_m,clock_error_ms
+    r1,Oak Wood,0,0,15
+    r2,Oak Wood,60,0,15
+
+Each recorder has one file that's named after it, such as r1.csv. Times are whole milliseconds from any moment that all the recorders share, and confidences are from 0 to 1. If a recorder heard nothing, its file has just the header.
+
+    species,time_ms,confidence
+    ROBIN,12040,0.94
+    WREN,15310,0.71
+
+Files are UTF-8. Rows and columns can be in any order, and extra columns and spaces around a cell are ignored. Names and species codes are compared exactly, so `Wren` isn't `WREN`. Subfolders, hidden files and files that don't end in .csv (in either case) are left alone.
+
+`load` fails with a `SurveyError` that names the file if a row is bad, a recorder is listed twice, or the .csv files don't match the recorders one for one. It fails with an `io.Error` if a file can't be read, or is a link that leads out of the folder.
+
+## How detections are merged
+Two detections *match* if they're of one species, they come from different recorders within hearing range of each other, and
+
+    difference in time <= distance / speed of sound + one clock's error + the other's
+
+A detection joins the oldest call whose detections it all matches, or else starts a new one. So recorders that are out of range of each other never share a call, even if one between them heard it too. A call counts at one site, which is that of its most confident detection. NOTES.md lists the choices that were made where the spec is silent.
+
+A million detections from 400 recorders take about 2 s and 260 MB to load, tally and print. The time grows with the number of calls of one species that fall in one window, so the same number took a minute when they were all of one species and every clock error was 60 s.
+
+## Testing your program
+A test in a .tests file that says `with chorus` gets a disk in memory with three surveys: surveys/pair, surveys/line and surveys/two_sites. chorus.fakes says what's in each, and has `write_fake_survey` for making your own.
+
+```stet
+test "the wren is counted once" with chorus {
+  survey = chorus.load(grants.readable("surveys/pair"))
+  expect chorus.tally(survey.detections, chorus.fake_settings).count("copse", "WREN") == 1
+}
+```
+
+## What's proved
+For any detections and settings given to `tally`:
+- The detections below the floor are set aside, and each of the others is in exactly one merged detection. None is made up.
+- Every two detections in a merged detection match, as defined above.
+- No two merged detections are left apart if all their detections match. That doesn't promise the fewest possible calls.
+- Each count is the number of merged detections of that species at that site, and a call's site is that of one of its most confident detections.
+- The counts add up to the number of merged detections, which is never more than the number of detections kept. Every species with a detection that was kept has a count.
+
+Those proofs take the distance between two recorders as given. Working it out, to the nearest millimetre and the same in both directions, is only tested.
+
+`load` is proved to do nothing to files but list and read them through the folder handle that it's given. Stet's runtime keeps that handle inside its folder, which is tested with links on a real disk.
+
+## What's only tested
+- Reading the files: that every row is loaded as written, and that bad or missing ones are refused, even on a failing disk.
+- Which call a detection joins when it has a choice, against a plain version, and that the order of the input makes no difference.
+- The order of the results, a call's `time_ms()` and `recorders()`, and which site wins a tie.
