@@ -3,6 +3,9 @@
 
 pub module
 
+// Numbers from a survey's files can be of any size, so each sum and index has to be proved safe.
+must only panic explicitly
+
 import csv
 import grants
 import io
