@@ -38,6 +38,87 @@ test "every row of every file is loaded, with its recorder, and nothing is writt
   expect Fs.changes_tried == changes_before
 }
 
+test "no row is dropped or changed for being repeated, early, doubtful or oddly named" {
+  rows: List<Text> = [
+    "WREN,7,0.5",
+    "WREN,7,0.5",
+    "WREN,-7,0.5",
+    "WREN,0,0",
+    "wren,-9223372036854775808,1",
+    "#WREN,9223372036854775807,0.30000000000000004",
+    "species,9007199254740993,0.001",
+  ]
+
+  // The same rows in another file are another recorder's.
+  for name in ["a", "b"] {
+    Fs.write_file("survey/{name}.csv", "{detections_header}{rows.join("\n")}")
+  }
+
+  expect rows_loaded()
+    == ["a", "b"].flat_map(name => rows.map(row => "{name} {row.replace(",", " ")}"))
+}
+
+test "a long file is loaded to its end" {
+  rows = List.filled_by(5000, i => "WREN,{i},1\n")
+  Fs.write_file("survey/b.csv", "{detections_header}{rows.join("")}")
+  expect loaded().detections[2..].map(d => d.time_ms) == List.filled_by(5000, i => i)
+}
+
+// Names that differ only in case, that sort differently with .csv after them, or that look like
+// something else.
+table Label | text: Name {
+  plain     | "r1"
+  capital   | "R1"
+  dashed    | "r1-b"
+  dotted    | "r1.csv"
+  number    | "007"
+  heading   | "species"
+  comment   | "#1"
+  quoted    | "say \"hi\", twice"
+  accented  | "Grünfink  2"
+}
+
+type Repeats = Int where 1 <= it <= 3
+type DrawnRow { species: Label, time_ms: Int, confidence: Confidence, repeats: Repeats }
+type DrawnRows = List<DrawnRow> where it.size <= 12
+
+type DrawnFile {
+  site: Label,
+  x: Coordinate,
+  y: Coordinate,
+  clock_error_ms: ClockErrorMs,
+  rows: DrawnRows,
+}
+
+fn Label.cell(self) -> Text { "\"{@text.replace("\"", "\"\"")}\"" }
+
+test "any survey loads just as it was written" (files: Map<Label, DrawnFile>, is_crlf: Bool) {
+  line_end = if is_crlf { "\r\n" } else { "\n" }
+  var listing = "{recorders_header.trim()}{line_end}"
+  var written = Survey { recorders: [], detections: [] }
+  for name, file in files {
+    listing.add(
+      "{name.cell()},{file.site.cell()},{file.x},{file.y},{file.clock_error_ms}{line_end}"
+    )
+    recorder = recorder_at(name.text, file.x, file.y, file.clock_error_ms, file.site.text)
+    written.recorders.push(recorder)
+
+    var text = detections_header.trim() + line_end
+    for DrawnRow { species, time_ms, confidence, repeats } in file.rows {
+      for _ in 0..repeats {
+        text.add("{species.cell()},{time_ms},{confidence}{line_end}")
+        written.detections.push(Detection { recorder, species: species.text, time_ms, confidence })
+      }
+    }
+
+    Fs.write_file("drawn/{name.text}.csv", text)
+  }
+
+  Fs.write_file("drawn/recorders.csv", listing)
+  written.detections.sort_by(d => "{d.recorder.name}.csv")
+  expect load(grants.readable("drawn")) == written
+}
+
 test "a spreadsheet's file loads, whatever its columns' order" {
   Fs.write_file(
     "survey/b.csv",
