@@ -85,9 +85,14 @@ For any detections and settings given to `tally`:
 
 Those proofs take the distance between two recorders as given. Working it out, to the nearest millimetre and the same in both directions, is only tested.
 
-`load` is proved to do nothing to files but list and read them through the folder handle that it's given. Stet's runtime keeps that handle inside its folder, which is tested with links on a real disk.
+For any folder given to `load`:
+- It does nothing to files but list and read them through the folder handle that it's given.
+- If it returns a survey, it has read every detection file that the folder lists, and exactly one for each recorder.
+- That survey has each row of those files and of recorders.csv once, unchanged and in its file's order, and nothing else. Each detection has the recorder that its file is named after.
+
+Those proofs start from the rows that Stet's CSV library finds in a file's text, and don't say that a good survey is accepted. Stet's runtime keeps the handle inside its folder, which is tested with links on a real disk.
 
 ## What's only tested
-- Reading the files: that every row is loaded as written, and that bad or missing ones are refused, even on a failing disk.
+- Turning a file's text into rows: that drawn surveys are accepted and load back as they were written, and that a bad row is refused. Also the order of the files, and which error is given.
 - Which call a detection joins when it has a choice, against a plain version, and that the order of the input makes no difference.
 - The order of the results, a call's `time_ms()` and `recorders()`, and which site wins a tie.

@@ -58,18 +58,48 @@ pub fn load(folder: grants.Readable) -> Survey fails SurveyError | io.Error uses
   claim before grants.Readable.list_names(place, _) { identical(place, folder) }
   claim before grants.Readable.read_text(place, _, _) { identical(place, folder) }
 
+  // The survey has all that was read from its files, and nothing else.
+  claim if succeeds {
+    last read_recorders returned listed and identical(result.recorders, listed.values())
+  }
+
+  claim if succeeds {
+    identical(result.detections, read_detections.calls.flat_map(call => call.result else []))
+  }
+
+  // A file's rows go to the recorder that it's named after, which is never given a second file.
+  claim before read_detections(_, file, recorder) {
+    recorder_name_of(file) == recorder.name
+      and last read_recorders returned listed
+      and identical(listed.get(recorder.name), recorder)
+  }
+
+  claim before read_detections(_, _, recorder) { not has_been_read(recorder.name) }
+
+  // No recorder is left unread, and nor is any detection file in the folder.
+  claim if succeeds {
+    every recorder in result.recorders { has_been_read(recorder.name) }
+  }
+
+  claim if succeeds {
+    any grants.Readable.list_names(_, subfolder) returned files {
+      subfolder == "." and are_all_read(files)
+    }
+  }
+
   recorders = read_recorders(folder)
   var detections = List<Detection>(), have_files = Set<Text>()
-  for file in folder.list_names(".") {
+  files = folder.list_names(".")
+  for done, file in files {
+    invariant identical(detections, read_detections.calls.flat_map(call => call.result else []))
+    invariant are_all_read(files[..done])
+    invariant every name: Text { have_files.has(name) == has_been_read(name) }
+
     name = recorder_name_of(file) else continue
     recorder = recorders.get(name) else fail SurveyError { file, problem: :unknown_recorder(name) }
     if have_files.has(name) { fail SurveyError { file, problem: :second_file(name) } }
     have_files.add(name)
-
-    for row in take read_rows<DetectionRow>(folder, file) {
-      DetectionRow { species, time_ms, confidence } = take row
-      detections.push(Detection { recorder, species, time_ms, confidence })
-    }
+    detections.append(read_detections(folder, file, recorder))
   }
 
   // A card that was never copied mustn't look like a recorder that heard no birds.
@@ -83,8 +113,21 @@ pub fn load(folder: grants.Readable) -> Survey fails SurveyError | io.Error uses
 }
 
 fn read_recorders(folder: grants.Readable) -> Map<Text, Frozen<Recorder>> {
+  claim if succeeds {
+    every name, recorder in result { recorder.name == name }
+  }
+
+  claim if succeeds {
+    any read_rows<RecorderRow>(_, file) returned rows {
+      file == recorders_file and identical(result.values().map(r => r.as_row()), rows)
+    }
+  }
+
   var recorders = Map<Text, Frozen<Recorder>>()
-  for row in read_rows<RecorderRow>(folder, recorders_file) {
+  rows = read_rows<RecorderRow>(folder, recorders_file)
+  for done, row in rows {
+    invariant identical(recorders.values().map(r => r.as_row()), rows[..done])
+
     if recorders.has(row.recorder) {
       fail SurveyError { file: recorders_file, problem: :listed_twice(row.recorder) }
     }
@@ -100,15 +143,55 @@ fn read_recorders(folder: grants.Readable) -> Map<Text, Frozen<Recorder>> {
   recorders
 }
 
+fn read_detections(
+  folder: grants.Readable,
+  file: Str,
+  recorder: Frozen<Recorder>,
+) -> List<Detection> {
+  claim if succeeds {
+    any read_rows<DetectionRow>(_, name) returned rows {
+      name == file and identical(result.map(d => d.as_row()), rows)
+    }
+  }
+
+  claim if succeeds {
+    every detection in result { identical(detection.recorder, recorder) }
+  }
+
+  var detections = List<Detection>()
+  rows = read_rows<DetectionRow>(folder, file)
+  spec written = rows
+  for done, row in take rows {
+    invariant identical(detections.map(d => d.as_row()), written[..done])
+
+    DetectionRow { species, time_ms, confidence } = take row
+    detections.push(Detection { recorder, species, time_ms, confidence })
+  }
+
+  detections
+}
+
 // Returns none if the file isn't a detection file. Memory cards often have names in capitals, and
 // a Mac leaves a hidden ._NAME.csv beside each file that it copies.
 fn recorder_name_of(file: Str) -> Str? {
+  claim (result is not none) == is_detection_file(file)
+  claim if result is some(name) { name == file.bytes[..file.size - 4] }
+
   if file == recorders_file or file.starts_with(".") { return none }
   (name, extension) = file.cut_last('.')
   if (try extension).equals_no_case_ascii("csv") { name } else { none }
 }
 
 fn read_rows<Row: csv.Csv + Owned>(folder: grants.Readable, file: Str) -> List<Row> {
+  // The claims about a survey's rows stop here, and take the CSV library's answer as given.
+  claim if succeeds {
+    any grants.Readable.read_text(_, name, _) returned text {
+      name == file
+        and csv.decode<Row>(text, ',', csv.RecordOptions { trim_cells: true }) returns rows
+        and identical(result, rows)
+    }
+  }
+
   text = folder.read_text(file)
   csv.decode<Row>(text, ',', csv.RecordOptions { trim_cells: true }) catch error {
     problem: Problem = match error {
@@ -117,5 +200,38 @@ fn read_rows<Row: csv.Csv + Owned>(folder: grants.Readable, file: Str) -> List<R
     }
 
     fail SurveyError { file, problem }
+  }
+}
+
+// The rest of this file defines the terms that the claims use.
+
+spec fn Detection.as_row(self) -> DetectionRow {
+  DetectionRow { species: @species, time_ms: @time_ms, confidence: @confidence }
+}
+
+spec fn Recorder.as_row(self) -> RecorderRow {
+  RecorderRow {
+    recorder: @name,
+    site: @site,
+    x_m: @position.x,
+    y_m: @position.y,
+    clock_error_ms: @clock_error_ms,
+  }
+}
+
+spec fn is_detection_file(file: Str) -> Bool {
+  file != "recorders.csv"
+    and not file.starts_with(".")
+    and file.size > 4
+    and file.bytes[file.size - 4..].equals_no_case_ascii(".csv")
+}
+
+spec fn has_been_read(recorder_name: Str) -> Bool {
+  any read_detections(_, _, recorder) returned _ { recorder.name == recorder_name }
+}
+
+spec fn are_all_read(files: [Text]) -> Bool {
+  every file in files {
+    not is_detection_file(file) or read_detections(file: file) returned _
   }
 }
