@@ -52,7 +52,7 @@ Each recorder has one file that's named after it, such as r1.csv. Times are whol
     ROBIN,12040,0.94
     WREN,15310,0.71
 
-Files are UTF-8. Rows and columns can be in any order, and extra columns and spaces around a cell are ignored. Names and species codes are compared exactly, so `Wren` isn't `WREN`. Subfolders, hidden files and files that don't end in .csv (in either case) are left alone.
+Files are UTF-8. Rows and columns can be in any order, and extra columns and spaces around a cell are ignored. Names and species codes are compared exactly, so `Wren` isn't `WREN`. Subfolders aren't searched. Anything whose name starts with a dot or doesn't end in .csv (in either case) is left alone, and the rest is taken for a recorder's file, so a subfolder named old.csv is refused.
 
 `load` fails with a `SurveyError` that names the file if a row is bad, a recorder is listed twice, or the .csv files don't match the recorders one for one. It fails with an `io.Error` if a file can't be read, or is a link that leads out of the folder.
 

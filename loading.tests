@@ -138,6 +138,11 @@ test "other files, hidden files and subfolders are left alone" {
   expect rows_loaded() == all_rows
 }
 
+test "a subfolder that's named like a detection file is refused, since it may hold detections" {
+  Fs.write_file("survey/c.csv/part1.csv", "{detections_header}WREN,1,1\n")
+  expect refusal() == "c.csv: recorders.csv has no recorder named c"
+}
+
 test "an extension may be in capitals" {
   io.rename("survey/b.csv", "survey/b.CSV")
   expect rows_loaded() == all_rows
@@ -204,6 +209,37 @@ test "a row that's cut short is refused" {
     file: "b.csv",
     problem: :bad_csv(csv.ParseError { line: 2, kind: :wrong_cell_count }),
   }
+}
+
+test "a file that could be misread as fewer rows is refused, and the message says where" {
+  (text, message) = each(
+    ("{detections_header}\"WREN,1,1\nWREN,2,1\n", "b.csv: a quote isn't closed, on line 2"),
+    (
+      "{detections_header}WREN,1,1,WREN,2,1\n",
+      "b.csv: a row has a different number of cells than the header, on line 2",
+    ),
+    (
+      "species,time_ms,confidence,note\rWREN,1,1,loud\r",
+      "b.csv: a CR isn't followed by an LF, on line 1 (a line has to end in LF or CRLF)",
+    ),
+    (
+      "{detections_header}WREN,1,1\n{detections_header}WREN,2,1\n",
+      "b.csv: time_ms: must be a whole number, on line 3",
+    ),
+  )
+
+  Fs.write_file("survey/b.csv", text)
+  expect refusal() == message
+}
+
+test "a file that isn't UTF-8 is refused, since two species could be read as one" {
+  Fs.write_file("survey/b.csv", concat([detections_header, "GR", [0xdc], "NFINK,1,1\n"]))
+  expect loaded() fails io.Error { reason: :not_utf8, .. }
+}
+
+test "a folder with no recorders.csv isn't taken for an empty survey" {
+  Fs.write_file("other/notes.txt", "")
+  expect load(grants.readable("other")) fails io.Error { reason: :missing, .. }
 }
 
 test "a file that can't be read fails the whole survey" {
