@@ -48,6 +48,29 @@ test "a row that's repeated is two calls" {
   expect described(merge([twice, twice], usual)) == ["a@7", "a@7"]
 }
 
+test "of a recorder's two rows at one time, the more confident joins the call" {
+  a = recorder_at("a", 0.0, site: "oak")
+  b = recorder_at("b", 50.0, site: "ash")
+  (first, second) = each((0.6, 0.9), (0.9, 0.6))
+  calls = merge([wren(a, 0, 0.7), wren(b, 90, first), wren(b, 90, second)], usual)
+  expect calls.map(call => call.detections)
+    == [[wren(a, 0, 0.7), wren(b, 90, 0.9)], [wren(b, 90, 0.6)]]
+
+  // The other way round, the first call would count at oak.
+  expect calls.map(call => call.site()) == ["ash", "ash"]
+}
+
+test "of two recorders at one time, the first by name joins the call" {
+  // b and c are out of range of each other, so only one of them can.
+  heard = [
+    wren(recorder_at("a", 0.0), 0),
+    wren(recorder_at("c", -80.0), 90, 0.9),
+    wren(recorder_at("b", 80.0), 90, 0.6),
+  ]
+
+  expect described(merge(heard, usual)) == ["a@0 b@90", "c@90"]
+}
+
 test "a poor clock's detection still finds its call after many others have passed" {
   poor = recorder_at("poor", 0.0, clock_error_ms: 60_000)
   far = recorder_at("far", 5000.0)
@@ -79,7 +102,9 @@ fn plainly_match(a: Detection, b: Detection) -> Bool {
 // Tries each detection against every call so far, with none ever closed.
 fn plainly_merged(detections: [Detection]) -> List<MergedDetection> {
   var calls = List<MergedDetection>()
-  in_order = detections.sorted_by(d => (d.time_ms - d.recorder.clock_error_ms, d.recorder.name[..]))
+  in_order = detections.sorted_by(
+    d => (d.time_ms - d.recorder.clock_error_ms, d.recorder.name[..], 1.0 - d.confidence)
+  )
   for next in in_order {
     match calls.find_where(call => call.detections.all(member => plainly_match(member, next))) {
       some(at) => calls[at].detections.push(next)
@@ -87,12 +112,14 @@ fn plainly_merged(detections: [Detection]) -> List<MergedDetection> {
     }
   }
 
-  calls
+  calls.sorted_by(
+    call => (call.detections.map(d => d.time_ms).min() else 0, copy call.detections[0].species)
+  )
 }
 
 test "merging agrees with a plain version" (rows: List<Row>) {
   heard = detections_of(rows)
-  expect described(merge(heard, usual)).sorted() == described(plainly_merged(heard)).sorted()
+  expect merge(heard, usual) == plainly_merged(heard)
 }
 
 test "the order of the input makes no difference" (rows: List<Row>, seed: u32) {
