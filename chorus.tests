@@ -44,3 +44,95 @@ fn detections_of(rows: [Row]) -> List<Detection> {
     confidence: F64(row.quarters) / 4.0,
   })
 }
+
+// A generated layout has its own settings and recorders too. Its lengths are counted in grid steps,
+// and its times in ticks, which are half of the time that sound takes over a step. So whatever the
+// scale, many pairs of detections are at the edge of the range or of the window, or just past it.
+type Post = p | q | r | s | t | u | v | w
+type Site = east | west | north
+type StepMm = Int where 1 <= it <= 200_000
+type Speed = Int where 1 <= it <= 2000
+type Steps = Int where 0 <= it <= 3
+type Ticks = Int where 0 <= it <= 12
+type Nudge = Int where -1 <= it <= 1
+type Placing { x: Steps, y: Steps, nudge_mm: Nudge, clock_error: Ticks, site: Site }
+type Hearing { post: Post, bird: Bird, time: Ticks, nudge_ms: Nudge, quarters: Quarters }
+
+type Layout {
+  step_mm: StepMm,
+  speed_of_sound: Speed,
+  range: Steps,
+  floor: Quarters,
+  origin_mm: i16,
+  start_ms: i32,
+  placings: [Placing; 8],
+  hearings: List<Hearing>,
+}
+
+fn Layout.settings(self) -> Settings {
+  Settings {
+    hearing_range_m: Metres.units(@range * @step_mm),
+    confidence_floor: F64(@floor) / 4.0,
+    speed_of_sound: @speed_of_sound,
+  }
+}
+
+fn Layout.detections(self) -> List<Detection> {
+  @hearings.map(hearing => {
+    placing = @placings[Int(hearing.post)]
+    x_mm = Int(@origin_mm) + placing.x * @step_mm + placing.nudge_mm
+    y_mm = Int(@origin_mm) - placing.y * @step_mm
+    Detection {
+      recorder: recorder_at(
+        hearing.post.name,
+        F64(x_mm) / 1000.0,
+        F64(y_mm) / 1000.0,
+        @ms_of(placing.clock_error) / 4,
+        placing.site.name,
+      ),
+      species: hearing.bird.name,
+      time_ms: Int(@start_ms) + @ms_of(hearing.time) + hearing.nudge_ms,
+      confidence: F64(hearing.quarters) / 4.0,
+    }
+  })
+}
+
+fn Layout.ms_of(self, ticks: Ticks) -> Int { ticks * @step_mm / (2 * @speed_of_sound) }
+
+// The rule as SPEC.md words it, for recorders at whole millimetres. It's exact, and shares nothing
+// with the package's code.
+fn plainly_match(a: Detection, b: Detection, settings: Settings) -> Bool {
+  dx = whole_mm(a.recorder.position.x) - whole_mm(b.recorder.position.x)
+  dy = whole_mm(a.recorder.position.y) - whole_mm(b.recorder.position.y)
+  nearest_mm = ((4 * (dx * dx + dy * dy)).isqrt() + 1) / 2
+  travel_us = nearest_mm * 1000 / settings.speed_of_sound
+  tolerance_us = (a.recorder.clock_error_ms + b.recorder.clock_error_ms) * 1000
+  a.species == b.species
+    and a.recorder.name != b.recorder.name
+    and Metres.units(nearest_mm) <= settings.hearing_range_m
+    and (a.time_ms - b.time_ms).abs() * 1000 <= travel_us + tolerance_us
+}
+
+fn whole_mm(metres: F64) -> Int {
+  (metres * 1000.0).round().to_int() else panic("it's on the map")
+}
+
+// Tries each detection against every call so far, with none ever closed.
+fn plainly_merged(detections: [Detection], settings: Settings) -> List<MergedDetection> {
+  var calls = List<MergedDetection>()
+  in_order = detections.sorted_by(
+    d => (d.time_ms - d.recorder.clock_error_ms, d.recorder.name[..], 1.0 - d.confidence)
+  )
+  for next in in_order {
+    match calls.find_where(
+      call => call.detections.all(member => plainly_match(member, next, settings))
+    ) {
+      some(at) => calls[at].detections.push(next)
+      none => calls.push(MergedDetection { detections: [next] })
+    }
+  }
+
+  calls.sorted_by(
+    call => (call.detections.map(d => d.time_ms).min() else 0, copy call.detections[0].species)
+  )
+}

@@ -46,3 +46,33 @@ test "a species' total is between its busiest recorder's and the plain sum" (row
     expect Station.all.all(station => total >= kept.count(row => row.station == station))
   }
 }
+
+// The most confident detection, and of those the earliest, and of those the first by name.
+fn plain_site(call: MergedDetection) -> Text {
+  var ranked = call.detections.sorted_by(d => d.recorder.name[..])
+  ranked.sort_by(d => d.time_ms)
+  ranked.sort_by(d => 1.0 - d.confidence)
+  ranked[0].recorder.site
+}
+
+test "a tally agrees with a plain version, in any layout" (layout: Layout) {
+  (heard, settings) = (layout.detections(), layout.settings())
+  var kept = List<Detection>(), set_aside = List<Detection>()
+  for at, hearing in layout.hearings {
+    if hearing.quarters >= layout.floor { kept.push(heard[at]) } else { set_aside.push(heard[at]) }
+  }
+
+  calls = plainly_merged(kept, settings)
+  var counts = List<(Text, Text, Int)>()
+  for site in ["east", "north", "west"] {
+    for species in ["robin", "wren"] {
+      count =
+        calls.count(call => plain_site(call) == site and call.detections[0].species == species)
+      if count > 0 { counts.push((site, species, count)) }
+    }
+  }
+
+  tallied = tally(heard, settings)
+  expect tallied.merged == calls and tallied.set_aside == set_aside
+  expect tallied.counts.map(((site, species), count) => (site, species, count)) == counts
+}

@@ -87,39 +87,14 @@ test "calls come in order of time, and then of species" {
     == ["WREN@-5", "ROBIN@9", "WREN@9"]
 }
 
-// The rule as SPEC.md words it, in plain floats. It shares nothing with the package's code.
-fn plainly_match(a: Detection, b: Detection) -> Bool {
-  dx = a.recorder.position.x - b.recorder.position.x
-  dy = a.recorder.position.y - b.recorder.position.y
-  metres = (dx * dx + dy * dy).sqrt()
-  window_ms = metres / 343.0 * 1000.0 + F64(a.recorder.clock_error_ms + b.recorder.clock_error_ms)
-  a.species == b.species
-    and a.recorder.name != b.recorder.name
-    and metres <= 100.0 + 1e-9
-    and F64((a.time_ms - b.time_ms).abs()) <= window_ms + 1e-9
-}
-
-// Tries each detection against every call so far, with none ever closed.
-fn plainly_merged(detections: [Detection]) -> List<MergedDetection> {
-  var calls = List<MergedDetection>()
-  in_order = detections.sorted_by(
-    d => (d.time_ms - d.recorder.clock_error_ms, d.recorder.name[..], 1.0 - d.confidence)
-  )
-  for next in in_order {
-    match calls.find_where(call => call.detections.all(member => plainly_match(member, next))) {
-      some(at) => calls[at].detections.push(next)
-      none => calls.push(MergedDetection { detections: [next] })
-    }
-  }
-
-  calls.sorted_by(
-    call => (call.detections.map(d => d.time_ms).min() else 0, copy call.detections[0].species)
-  )
-}
-
 test "merging agrees with a plain version" (rows: List<Row>) {
   heard = detections_of(rows)
-  expect merge(heard, usual) == plainly_merged(heard)
+  expect merge(heard, usual) == plainly_merged(heard, usual)
+}
+
+test "merging agrees with a plain version, in any layout" (layout: Layout) {
+  (heard, settings) = (layout.detections(), layout.settings())
+  expect merge(heard, settings) == plainly_merged(heard, settings)
 }
 
 test "the order of the input makes no difference" (rows: List<Row>, seed: u32) {
@@ -127,4 +102,11 @@ test "the order of the input makes no difference" (rows: List<Row>, seed: u32) {
   var shuffled = copy heard, rng = random.new(seed)
   rng.shuffle(edit shuffled)
   expect merge(shuffled, usual) == merge(heard, usual)
+}
+
+test "the order of the input makes no difference, in any layout" (layout: Layout, seed: u32) {
+  (heard, settings) = (layout.detections(), layout.settings())
+  var shuffled = copy heard, rng = random.new(seed)
+  rng.shuffle(edit shuffled)
+  expect merge(shuffled, settings) == merge(heard, settings)
 }
