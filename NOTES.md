@@ -19,6 +19,6 @@
 
 ## Other rules
 - The distance between two recorders is rounded to the nearest millimetre, so that a grid whose spacing equals the hearing range is in range wherever its origin is.
-- If two detections could have happened equally early, the one whose recorder's name sorts first is taken first. Of one recorder's rows at one time, the most confident is. So that's the one that joins a call which has room for only one, and it can decide the call's site.
+- If two detections could have happened equally early, the one whose recorder's name sorts first is taken first. Of one recorder's rows at one time, the most confident is. So that's the one that joins a call which has room for only one, and it can decide the call's site. If a caller gives two recorders one name, a tie that's left goes by time, site and position.
 - Two identical rows in one file are two calls.
 - A file of zero bytes is refused, since it may be a copy that failed.

@@ -33,11 +33,22 @@ fn merge(take detections: List<Detection>, settings: Settings) -> List<MergedDet
   claim has_no_split_call(result, settings)
   claim result.size <= old detections.size
 
-  // The last two keys only break ties, so that the order of the input makes no difference.
-  detections.sort_by(d => (d.species[..], d.earliest_ms(), d.recorder.name[..], -d.confidence))
+  detections.sort_with(is_taken_before)
   var calls = sweep(detections, settings)
   calls.sort_by_int(call => call.time_ms())
   calls
+}
+
+// Only equal detections tie, so that the order of the input makes no difference.
+fn is_taken_before(a: Detection, b: Detection) -> Bool {
+  if a.species != b.species { return a.species < b.species }
+  if a.earliest_ms() != b.earliest_ms() { return a.earliest_ms() < b.earliest_ms() }
+  if a.recorder.name != b.recorder.name { return a.recorder.name < b.recorder.name }
+  if a.confidence != b.confidence { return a.confidence > b.confidence }
+
+  // A caller may join two surveys whose recorders have the same names.
+  (a.time_ms, a.recorder.site[..], a.recorder.position.x, a.recorder.position.y)
+    < (b.time_ms, b.recorder.site[..], b.recorder.position.x, b.recorder.position.y)
 }
 
 // Takes the detections in order, and keeps only the recent calls open for them to join.

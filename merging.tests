@@ -110,3 +110,19 @@ test "the order of the input makes no difference, in any layout" (layout: Layout
   rng.shuffle(edit shuffled)
   expect merge(shuffled, settings) == merge(heard, settings)
 }
+
+test "the order of the input makes no difference if two recorders share a name" {
+  // A caller may join two surveys that each have a recorder b.
+  first = wren(recorder_at("b", 10.0), 5)
+  second = each(
+    wren(recorder_at("b", 10.0, site: "fen"), 5),
+    wren(recorder_at("b", 20.0), 5),
+    wren(recorder_at("b", 10.0, 20.0), 5),
+    wren(recorder_at("b", 10.0, clock_error_ms: 3), 8),
+  )
+
+  other = wren(recorder_at("a", 0.0), 0, 0.6)
+  calls = merge([other, first, second], usual)
+  expect calls.map(call => call.detections.size) == [2, 1]
+  expect merge([other, second, first], usual) == calls
+}
