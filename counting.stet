@@ -28,6 +28,7 @@ pub fn tally(detections: [Detection], settings: Settings) -> Tally {
 
   // Two birds aren't passed off as one, and one call isn't counted twice.
   claim every call in result.merged { is_one_call(call, settings) }
+  claim every call in result.merged { is_true_to_its_detections(call) }
   claim has_no_split_call(result.merged, settings)
 
   // The counts are of those calls, so adding up the sites counts none of them twice.
@@ -59,6 +60,10 @@ pub fn tally(detections: [Detection], settings: Settings) -> Tally {
     used_species_has_a_call(merged, heard, settings)
   }
 
+  prove every call in merged { is_true_to_its_detections(call) } by {
+    one_call_is_true_to_its_detections(call, settings)
+  }
+
   set_aside = detections.filter(d => d.confidence < settings.confidence_floor)
   Tally { counts: count_calls(merged), merged, set_aside }
 }
@@ -72,8 +77,11 @@ pub fn Tally.count(self, site: Str, species: Str) -> Int {
 // goes to the earlier one, and then to the recorder whose name sorts first.
 pub fn MergedDetection.site(self) -> Str {
   claim any best in @detections {
-    result == best.recorder.site
-      and every other in @detections { other.confidence <= best.confidence }
+    result == best.recorder.site and every other in @detections {
+      other.confidence < best.confidence
+        or (other.confidence == best.confidence
+          and (best.time_ms, best.recorder.name) <= (other.time_ms, other.recorder.name))
+    }
   }
 
   best = @detections.min_by(d => (-d.confidence, d.time_ms, d.recorder.name[..]))

@@ -13,11 +13,20 @@ pub fn MergedDetection.species(self) -> Str {
 
 // Returns the names of the recorders that heard the call, in order of name.
 pub fn MergedDetection.recorders(self) -> List<Name> {
+  claim every name: Name {
+    result.count_of(name) == @detections.count(detection => detection.recorder.name == name)
+  }
+
+  claim every i in 1..result.size { result[i - 1] <= result[i] }
+
   @detections.map(detection => detection.recorder.name).sorted()
 }
 
 // Returns the earliest time that any recorder gave for the call.
 pub fn MergedDetection.time_ms(self) -> Int {
+  claim any detection in @detections { detection.time_ms == result }
+  claim every detection in @detections { result <= detection.time_ms }
+
   var earliest = @detections[0].time_ms
   for detection in @detections { earliest = min(earliest, detection.time_ms) }
   earliest
@@ -122,6 +131,13 @@ pub spec fn times_used(calls: [MergedDetection], detection: Detection) -> Int {
 pub spec fn is_one_call(call: MergedDetection, settings: Settings) -> Bool {
   every j in 0..call.detections.size {
     every i in 0..j { is_match(call.detections[i], call.detections[j], settings) }
+  }
+}
+
+// Each of its detections has the species that it reports, and is the only one from its recorder.
+pub spec fn is_true_to_its_detections(call: MergedDetection) -> Bool {
+  every detection in call.detections {
+    detection.species == call.species() and call.recorders().count_of(detection.recorder.name) == 1
   }
 }
 

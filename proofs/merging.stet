@@ -37,3 +37,29 @@ proof fn used_species_has_a_call(calls: [MergedDetection], heard: Detection, set
   require times_used(calls, heard) >= 1, every call in calls { is_one_call(call, settings) }
   claim any call in calls { call.species() == heard.species }
 }
+
+proof fn one_call_is_true_to_its_detections(call: MergedDetection, settings: Settings) {
+  require is_one_call(call, settings)
+  claim is_true_to_its_detections(call)
+
+  prove every j in 0..call.detections.size {
+    every i in 0..j {
+      call.detections[i].recorder.name != call.detections[j].recorder.name
+        and call.detections[i].species == call.detections[j].species
+    }
+  }
+
+  prove every detection in call.detections {
+    call.detections.count(d => d.recorder.name == detection.recorder.name) == 1
+  } by {
+    name_is_used_once(call.detections, detection.recorder.name)
+  }
+}
+
+proof fn name_is_used_once(detections: [Detection], name: Name) {
+  require every j in 0..detections.size {
+    every i in 0..j { detections[i].recorder.name != detections[j].recorder.name }
+  }
+
+  claim detections.count(d => d.recorder.name == name) <= 1
+}
