@@ -80,6 +80,7 @@ For any detections and settings given to `tally`:
 - The detections below the floor are set aside, and each of the others is in exactly one merged detection. None is made up.
 - Every two detections in a merged detection match, as defined above.
 - A call's `recorders()` are exactly those of its detections, each once and in order of name. Its `species()` is that of all its detections, and its `time_ms()` is the earliest of their times.
+- Detections take their turns in the order that NOTES.md gives, up to the tie on confidence, and each joins the oldest call whose detections it all matches.
 - No two merged detections are left apart if all their detections match. That doesn't promise the fewest possible calls.
 - Each count is the number of merged detections of that species at that site, and a call's site is that of its most confident detection, with ties broken as NOTES.md says.
 - The counts add up to the number of merged detections, which is never more than the number of detections kept. Every species with a detection that was kept has a count.
@@ -95,5 +96,5 @@ Those proofs start from the rows that Stet's CSV library finds in a file's text,
 
 ## What's only tested
 - Turning a file's text into rows: that drawn surveys are accepted and load back as they were written, and that a bad row is refused. Also the order of the files, and which error is given.
-- Which call a detection joins when it has a choice, against a plain version, and that the order of the input makes no difference.
+- That the order of the input makes no difference, even if two recorders share a name.
 - The order of the results.

@@ -40,6 +40,7 @@ fn merge(take detections: List<Detection>, settings: Settings) -> List<MergedDet
 
   claim every call in result { is_one_call(call, settings) }
   claim has_no_split_call(result, settings)
+  claim joins_oldest_calls(result, settings)
   claim result.size <= old detections.size
 
   detections.sort_with(is_taken_before)
@@ -62,13 +63,14 @@ fn is_taken_before(a: Detection, b: Detection) -> Bool {
 
 // Takes the detections in order, and keeps only the recent calls open for them to join.
 fn sweep(take detections: List<Detection>, settings: Settings) -> List<MergedDetection> {
-  proved require is_in_sweep_order(detections)
+  proved require is_in_sweep_order(detections), is_in_turn(detections)
   claim every detection: Detection {
     times_used(result, detection) == (old detections).count_of(detection)
   }
 
   claim every call in result { is_one_call(call, settings) }
   claim has_no_split_call(result, settings)
+  claim joins_oldest_calls(result, settings)
   claim result.size <= old detections.size
 
   // `open` has the positions of the calls that a detection might still join, oldest first.
@@ -85,6 +87,13 @@ fn sweep(take detections: List<Detection>, settings: Settings) -> List<MergedDet
       every later in (old detections)[done..] { is_in_order(call.detections[0], later) }
     }
 
+    // Each detection had its turn after those before it, and went to the oldest call that it could.
+    invariant every later in (old detections)[done..] { has_last_turn(later, calls) }
+    invariant were_filled_in_turn(calls, settings)
+    invariant every j in 0..open.size {
+      open[j] < calls.size and every i in 0..j { open[i] < open[j] }
+    }
+
     // A call is only closed once nothing that's still to come could join it.
     invariant every at, call in calls {
       open.has(at) or every later in (old detections)[done..] {
@@ -94,18 +103,27 @@ fn sweep(take detections: List<Detection>, settings: Settings) -> List<MergedDet
 
     open.retain(at => not is_out_of_reach(calls[at].detections[0], next, settings))
 
+    spec before = calls
+    spec placed = next
+    prove every at, call in calls {
+      open.has(at) or not is_match(call.detections[0], next, settings)
+    }
+
     // Joining the oldest call, and not the nearest in time, pairs a quick song's notes in order.
     if open.first_where(at => calls[at].accepts(next, settings)) is some(at) {
+      prove every i in 0..at { clashes(calls[i], next, settings) }
       calls[at].detections.push(next)
+      proof joining_keeps_turns(before, calls, at, placed, settings)
     } else {
-      spec before = calls
-      spec starter = next
+      prove every call in calls { clashes(call, next, settings) }
       open.push(calls.size)
       calls.push(MergedDetection { detections: [next] })
-      proof starting_keeps_rules(before, calls, starter, settings)
+      proof starting_keeps_rules(before, calls, placed, settings)
+      proof starting_keeps_turns(before, calls, placed, settings)
     }
   }
 
+  proof filling_in_turn_joins_oldest(calls, settings)
   calls
 }
 
@@ -157,4 +175,39 @@ pub spec fn must_stay_apart(
   any a in first.detections {
     any b in second.detections { not (is_match(a, b, settings) and is_match(b, a, settings)) }
   }
+}
+
+// Detections are taken in turn, and each joins the oldest call whose detections it all matches.
+pub spec fn joins_oldest_calls(calls: [MergedDetection], settings: Settings) -> Bool {
+  every call in calls {
+    is_in_turn(call.detections) and every older in calls {
+      if has_earlier_turn(older.detections[0], call.detections[0]) {
+        every detection in call.detections { turned_away(older, detection, settings) }
+      }
+    }
+  }
+}
+
+// By the time of the detection's turn, the call had one that it doesn't match.
+pub spec fn turned_away(call: MergedDetection, detection: Detection, settings: Settings) -> Bool {
+  any member in call.detections {
+    not has_earlier_turn(detection, member) and not is_match(member, detection, settings)
+  }
+}
+
+pub spec fn is_in_turn(detections: [Detection]) -> Bool {
+  every j in 0..detections.size {
+    every i in 0..j { not has_earlier_turn(detections[j], detections[i]) }
+  }
+}
+
+// Within a species, turns go by the earliest that a detection could have happened, then by its
+// recorder's name, and then to the more confident.
+pub spec fn has_earlier_turn(a: Detection, b: Detection) -> Bool {
+  opaque
+
+  lead_ms = (b.time_ms - b.recorder.clock_error_ms) - (a.time_ms - a.recorder.clock_error_ms)
+  wins_tie = a.recorder.name < b.recorder.name
+    or (a.recorder.name == b.recorder.name and a.confidence > b.confidence)
+  a.species == b.species and (lead_ms > 0 or (lead_ms == 0 and wins_tie))
 }

@@ -63,3 +63,71 @@ proof fn name_is_used_once(detections: [Detection], name: Name) {
 
   claim detections.count(d => d.recorder.name == name) <= 1
 }
+
+spec fn clashes(call: MergedDetection, next: Detection, settings: Settings) -> Bool {
+  any member in call.detections { not is_match(member, next, settings) }
+}
+
+spec fn has_last_turn(next: Detection, calls: [MergedDetection]) -> Bool {
+  every call in calls {
+    every member in call.detections { not has_earlier_turn(next, member) }
+  }
+}
+
+// What `joins_oldest_calls` says, of calls that are still in the order in which they were started.
+spec fn were_filled_in_turn(calls: [MergedDetection], settings: Settings) -> Bool {
+  opaque
+
+  every j, call in calls {
+    is_in_turn(call.detections) and every i in 0..j {
+      not has_earlier_turn(call.detections[0], calls[i].detections[0])
+        and every detection in call.detections { turned_away(calls[i], detection, settings) }
+    }
+  }
+}
+
+proof fn joining_keeps_turns(
+  before: [MergedDetection],
+  after: [MergedDetection],
+  at: Int,
+  next: Detection,
+  settings: Settings,
+) {
+  require after.size == before.size, 0 <= at < before.size
+  require every i in 0..before.size { i == at or identical(after[i], before[i]) }
+  require identical(after[at].detections, before[at].detections + [next])
+  require every i in 0..at { clashes(before[i], next, settings) }
+  require has_last_turn(next, before), were_filled_in_turn(before, settings)
+  claim were_filled_in_turn(after, settings)
+
+  unfold were_filled_in_turn(before, settings)
+  unfold were_filled_in_turn(after, settings)
+  prove every i in 0..at { turned_away(after[i], next, settings) }
+  prove every call in before {
+    every detection in call.detections {
+      if turned_away(before[at], detection, settings) {
+        turned_away(after[at], detection, settings)
+      }
+    }
+  }
+
+  prove is_in_turn(after[at].detections)
+}
+
+proof fn starting_keeps_turns(
+  before: [MergedDetection],
+  after: [MergedDetection],
+  next: Detection,
+  settings: Settings,
+) {
+  require after.size == before.size + 1, identical(after[..before.size], before)
+  require identical(after[before.size].detections, [next])
+  require every call in before { clashes(call, next, settings) }
+  require has_last_turn(next, before), were_filled_in_turn(before, settings)
+  claim were_filled_in_turn(after, settings)
+}
+
+proof fn filling_in_turn_joins_oldest(calls: [MergedDetection], settings: Settings) {
+  require were_filled_in_turn(calls, settings)
+  claim joins_oldest_calls(calls, settings)
+}
