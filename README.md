@@ -84,6 +84,7 @@ For any detections and settings given to `tally`:
 - No two merged detections are left apart if all their detections match. That doesn't promise the fewest possible calls.
 - Each count is the number of merged detections of that species at that site, and a call's site is that of its most confident detection, with ties broken as NOTES.md says.
 - The counts add up to the number of merged detections, which is never more than the number of detections kept. Every species with a detection that was kept has a count.
+- The calls are in order of time and then of species. The counts are in order of site and then of species, and none is 0.
 
 Those proofs take the distance between two recorders as given. Working it out, to the nearest millimetre and the same in both directions, is only tested.
 
@@ -97,4 +98,3 @@ Those proofs start from the rows that Stet's CSV library finds in a file's text,
 ## What's only tested
 - Turning a file's text into rows: that drawn surveys are accepted and load back as they were written, and that a bad row is refused. Also the order of the files, and which error is given.
 - That the order of the input makes no difference, even if two recorders share a name.
-- The order of the results.

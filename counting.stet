@@ -44,6 +44,11 @@ pub fn tally(detections: [Detection], settings: Settings) -> Tally {
 
   claim result.counts.values().sum() == result.merged.size
 
+  // The results are in order, and a site has no entry for a species that it didn't hear.
+  claim is_in_time_order(result.merged)
+  claim result.counts.keys().strictly_sorted((a, b) => a < b)
+  claim every _, calls in result.counts { calls >= 1 }
+
   // However calls are grouped, the total is never more than adding up the files would give, and a
   // species that was clearly heard is never missing from the counts.
   claim result.counts.values().sum()
@@ -99,6 +104,8 @@ fn count_calls(calls: [MergedDetection]) -> Map<(Text, Text), Int> {
   }
 
   claim result.values().sum() == calls.size
+  claim result.keys().strictly_sorted((a, b) => a < b)
+  claim every _, count in result { count >= 1 }
 
   var keys: List<(Text, Text)> = calls.map(call => (copy call.site(), copy call.species()))
   prove every key: (Text, Text) {
@@ -111,6 +118,11 @@ fn count_calls(calls: [MergedDetection]) -> Map<(Text, Text), Int> {
   for done, next in keys {
     invariant every key: (Text, Text) {
       (counts.get(key) else 0) == keys[..done].count(k => k == key)
+    }
+
+    invariant counts.keys().strictly_sorted((a, b) => a < b)
+    invariant every key in counts.keys() {
+      every later in keys[done..] { key <= later }
     }
 
     counts.increment(next)

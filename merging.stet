@@ -41,6 +41,7 @@ fn merge(take detections: List<Detection>, settings: Settings) -> List<MergedDet
   claim every call in result { is_one_call(call, settings) }
   claim has_no_split_call(result, settings)
   claim joins_oldest_calls(result, settings)
+  claim is_in_time_order(result)
   claim result.size <= old detections.size
 
   detections.sort_with(is_taken_before)
@@ -71,6 +72,7 @@ fn sweep(take detections: List<Detection>, settings: Settings) -> List<MergedDet
   claim every call in result { is_one_call(call, settings) }
   claim has_no_split_call(result, settings)
   claim joins_oldest_calls(result, settings)
+  claim is_in_species_order(result)
   claim result.size <= old detections.size
 
   // `open` has the positions of the calls that a detection might still join, oldest first.
@@ -83,6 +85,7 @@ fn sweep(take detections: List<Detection>, settings: Settings) -> List<MergedDet
 
     invariant every call in calls { is_one_call(call, settings) }
     invariant has_no_split_call(calls, settings)
+    invariant is_in_species_order(calls)
     invariant every call in calls {
       every later in (old detections)[done..] { is_in_order(call.detections[0], later) }
     }
@@ -210,4 +213,8 @@ pub spec fn has_earlier_turn(a: Detection, b: Detection) -> Bool {
   wins_tie = a.recorder.name < b.recorder.name
     or (a.recorder.name == b.recorder.name and a.confidence > b.confidence)
   a.species == b.species and (lead_ms > 0 or (lead_ms == 0 and wins_tie))
+}
+
+pub spec fn is_in_time_order(calls: [MergedDetection]) -> Bool {
+  calls.sorted((a, b) => (a.time_ms(), a.species()) < (b.time_ms(), b.species()))
 }

@@ -131,3 +131,11 @@ proof fn filling_in_turn_joins_oldest(calls: [MergedDetection], settings: Settin
   require were_filled_in_turn(calls, settings)
   claim joins_oldest_calls(calls, settings)
 }
+
+spec fn is_in_species_order(calls: [MergedDetection]) -> Bool {
+  every j, later in calls {
+    every i in 0..j {
+      calls[i].detections[0].species <= later.detections[0].species
+    }
+  }
+}
