@@ -86,7 +86,7 @@ For any detections and settings given to `tally`:
 - The counts add up to the number of merged detections, which is never more than the number of detections kept. Every species with a detection that was kept has a count.
 - The calls are in order of time and then of species. The counts are in order of site and then of species, and none is 0.
 
-Those proofs take the distance between two recorders as given. Working it out, to the nearest millimetre and the same in both directions, is only tested.
+- The distance that those rules use is within 0.501 mm of the straight line between the two positions, worked out in floats, for recorders up to 10,000 km apart.
 
 For any folder given to `load`:
 - It does nothing to files but list and read them through the folder handle that it's given.
@@ -97,4 +97,5 @@ Those proofs start from the rows that Stet's CSV library finds in a file's text,
 
 ## What's only tested
 - Turning a file's text into rows: that drawn surveys are accepted and load back as they were written, and that a bad row is refused. Also the order of the files, and which error is given.
+- That a distance is the same in both directions, that one of whole millimetres comes out exact, and that recorders over 10,000 km apart are never taken to be near.
 - That the order of the input makes no difference, even if two recorders share a name.

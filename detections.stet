@@ -30,6 +30,28 @@ pub data Detection {
 // Returns the distance to the nearest millimetre, or none if that's too large for an Int. Without
 // the rounding, recorders at 28.3 and 128.3 would be slightly more than 100 m apart.
 fn distance_mm(from: Position, to: Position) -> Int? {
+  spec east_m = to.x - from.x
+  spec north_m = to.y - from.y
+
+  // Up to 10,000 km each way, it's within half a millimetre and a micrometre of the straight line.
+  claim if east_m.abs() <= 1e7 and north_m.abs() <= 1e7 {
+    result is some(mm)
+      and (F64(mm) / 1000.0 - (east_m * east_m + north_m * north_m).sqrt()).abs() <= 0.000501
+  }
+
   offset = (to - from) * 1000.0
-  (offset.x * offset.x + offset.y * offset.y).sqrt().round().to_int(0, Int.max_value())
+  length = (offset.x * offset.x + offset.y * offset.y).sqrt()
+  spec near = east_m.abs() <= 1e7 and north_m.abs() <= 1e7
+  spec line = (east_m * east_m + north_m * north_m).sqrt()
+  prove identical(offset.x, east_m * 1000.0) and identical(offset.y, north_m * 1000.0)
+  prove if near { 0.0 <= length <= 2e10 }
+  prove if near { 0.0 <= length.round() <= 3e10 }
+  prove if near { length.round().to_int(0, Int.max_value()) is not none }
+  prove if near { (length.round() - length).abs() <= 0.5001 }
+  prove if near {
+    length.round().to_int(0, Int.max_value()) is some(mm) and (F64(mm) - length).abs() <= 0.5002
+  }
+
+  prove if near { (length / 1000.0 - line).abs() <= 0.0000005 }
+  length.round().to_int(0, Int.max_value())
 }
