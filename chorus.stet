@@ -10,4 +10,4 @@ import csv
 import grants
 import io
 
-part detections, matching, merging, counting, loading, proofs/merging
+part detections, matching, merging, counting, loading, proofs/distance, proofs/merging

@@ -40,18 +40,8 @@ fn distance_mm(from: Position, to: Position) -> Int? {
   }
 
   offset = (to - from) * 1000.0
-  length = (offset.x * offset.x + offset.y * offset.y).sqrt()
-  spec near = east_m.abs() <= 1e7 and north_m.abs() <= 1e7
-  spec line = (east_m * east_m + north_m * north_m).sqrt()
-  prove identical(offset.x, east_m * 1000.0) and identical(offset.y, north_m * 1000.0)
-  prove if near { 0.0 <= length <= 2e10 }
-  prove if near { 0.0 <= length.round() <= 3e10 }
-  prove if near { length.round().to_int(0, Int.max_value()) is not none }
-  prove if near { (length.round() - length).abs() <= 0.5001 }
-  prove if near {
-    length.round().to_int(0, Int.max_value()) is some(mm) and (F64(mm) - length).abs() <= 0.5002
-  }
-
-  prove if near { (length / 1000.0 - line).abs() <= 0.0000005 }
-  length.round().to_int(0, Int.max_value())
+  length_mm = (offset.x * offset.x + offset.y * offset.y).sqrt()
+  proof scaling_keeps_length(east_m, north_m)
+  proof rounding_stays_close(length_mm)
+  length_mm.round().to_int(0, Int.max_value())
 }

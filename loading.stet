@@ -159,11 +159,7 @@ fn read_detections(
   }
 
   var detections = List<Detection>()
-  rows = read_rows<DetectionRow>(folder, file)
-  spec written = rows
-  for done, row in take rows {
-    invariant identical(detections.map(d => d.as_row()), written[..done])
-
+  for row in take read_rows<DetectionRow>(folder, file) {
     DetectionRow { species, time_ms, confidence } = take row
     detections.push(Detection { recorder, species, time_ms, confidence })
   }

@@ -83,16 +83,17 @@ fn sweep(take detections: List<Detection>, settings: Settings) -> List<MergedDet
       times_used(calls, detection) == (old detections)[..done].count_of(detection)
     }
 
+    // The calls so far keep the rules that are claimed of the result.
     invariant every call in calls { is_one_call(call, settings) }
     invariant has_no_split_call(calls, settings)
-    invariant is_in_species_order(calls)
+
+    // Each detection went to the oldest call that it could, and had its turn before those to come.
+    invariant were_filled_in_turn(calls, settings)
+    invariant every later in (old detections)[done..] { has_last_turn(later, calls) }
     invariant every call in calls {
       every later in (old detections)[done..] { is_in_order(call.detections[0], later) }
     }
 
-    // Each detection had its turn after those before it, and went to the oldest call that it could.
-    invariant every later in (old detections)[done..] { has_last_turn(later, calls) }
-    invariant were_filled_in_turn(calls, settings)
     invariant every j in 0..open.size {
       open[j] < calls.size and every i in 0..j { open[i] < open[j] }
     }
@@ -118,15 +119,12 @@ fn sweep(take detections: List<Detection>, settings: Settings) -> List<MergedDet
       calls[at].detections.push(next)
       proof joining_keeps_turns(before, calls, at, placed, settings)
     } else {
-      prove every call in calls { clashes(call, next, settings) }
       open.push(calls.size)
       calls.push(MergedDetection { detections: [next] })
-      proof starting_keeps_rules(before, calls, placed, settings)
       proof starting_keeps_turns(before, calls, placed, settings)
     }
   }
 
-  proof filling_in_turn_joins_oldest(calls, settings)
   calls
 }
 

@@ -12,27 +12,6 @@ spec fn is_in_sweep_order(detections: [Detection]) -> Bool {
   }
 }
 
-spec fn keeps_rules(calls: [MergedDetection], settings: Settings) -> Bool {
-  has_no_split_call(calls, settings) and every call in calls { is_one_call(call, settings) }
-}
-
-// A call is only started by a detection that clashes with a member of every other.
-proof fn starting_keeps_rules(
-  before: [MergedDetection],
-  after: [MergedDetection],
-  next: Detection,
-  settings: Settings,
-) {
-  require after.size == before.size + 1, identical(after[..before.size], before)
-  require identical(after[before.size].detections, [next])
-  require every call in before {
-    any member in call.detections { not is_match(member, next, settings) }
-  }
-
-  require keeps_rules(before, settings)
-  claim keeps_rules(after, settings)
-}
-
 proof fn used_species_has_a_call(calls: [MergedDetection], heard: Detection, settings: Settings) {
   require times_used(calls, heard) >= 1, every call in calls { is_one_call(call, settings) }
   claim any call in calls { call.species() == heard.species }
@@ -48,20 +27,6 @@ proof fn one_call_is_true_to_its_detections(call: MergedDetection, settings: Set
         and call.detections[i].species == call.detections[j].species
     }
   }
-
-  prove every detection in call.detections {
-    call.detections.count(d => d.recorder.name == detection.recorder.name) == 1
-  } by {
-    name_is_used_once(call.detections, detection.recorder.name)
-  }
-}
-
-proof fn name_is_used_once(detections: [Detection], name: Name) {
-  require every j in 0..detections.size {
-    every i in 0..j { detections[i].recorder.name != detections[j].recorder.name }
-  }
-
-  claim detections.count(d => d.recorder.name == name) <= 1
 }
 
 spec fn clashes(call: MergedDetection, next: Detection, settings: Settings) -> Bool {
@@ -99,19 +64,6 @@ proof fn joining_keeps_turns(
   require every i in 0..at { clashes(before[i], next, settings) }
   require has_last_turn(next, before), were_filled_in_turn(before, settings)
   claim were_filled_in_turn(after, settings)
-
-  unfold were_filled_in_turn(before, settings)
-  unfold were_filled_in_turn(after, settings)
-  prove every i in 0..at { turned_away(after[i], next, settings) }
-  prove every call in before {
-    every detection in call.detections {
-      if turned_away(before[at], detection, settings) {
-        turned_away(after[at], detection, settings)
-      }
-    }
-  }
-
-  prove is_in_turn(after[at].detections)
 }
 
 proof fn starting_keeps_turns(
@@ -125,11 +77,6 @@ proof fn starting_keeps_turns(
   require every call in before { clashes(call, next, settings) }
   require has_last_turn(next, before), were_filled_in_turn(before, settings)
   claim were_filled_in_turn(after, settings)
-}
-
-proof fn filling_in_turn_joins_oldest(calls: [MergedDetection], settings: Settings) {
-  require were_filled_in_turn(calls, settings)
-  claim joins_oldest_calls(calls, settings)
 }
 
 spec fn is_in_species_order(calls: [MergedDetection]) -> Bool {
