@@ -20,8 +20,4 @@ proof fn rounding_stays_close(length_mm: F64) {
     length_mm.round().to_int(0, Int.max_value()) is some(mm)
       and (F64(mm) - length_mm).abs() <= 0.5002
   }
-
-  prove if 0.0 <= length_mm <= 2e10 { 0.0 <= length_mm.round() <= 3e10 }
-  prove if 0.0 <= length_mm <= 2e10 { length_mm.round().to_int(0, Int.max_value()) is not none }
-  prove if 0.0 <= length_mm <= 2e10 { (length_mm.round() - length_mm).abs() <= 0.5001 }
 }
