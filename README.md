@@ -80,12 +80,11 @@ For any detections and settings given to `tally`:
 - The detections below the floor are set aside, and each of the others is in exactly one merged detection. None is made up.
 - Every two detections in a merged detection match, as defined above.
 - A call's `recorders()` are exactly those of its detections, each once and in order of name. Its `species()` is that of all its detections, and its `time_ms()` is the earliest of their times.
-- Detections take their turns in the order that NOTES.md gives, up to the tie on confidence, and each joins the oldest call whose detections it all matches.
-- No two merged detections are left apart if all their detections match. That doesn't promise the fewest possible calls.
+- Each detection joins the oldest call whose detections it all matches. They're taken in order of the earliest that they could have happened, then of recorder name, and then the most confident first.
+- No two merged detections are left apart if all their detections match, both ways round. That doesn't promise the fewest possible calls.
 - Each count is the number of merged detections of that species at that site, and a call's site is that of its most confident detection, with ties broken as NOTES.md says.
 - The counts add up to the number of merged detections, which is never more than the number of detections kept. Every species with a detection that was kept has a count.
 - The calls are in order of time and then of species. The counts are in order of site and then of species, and none is 0.
-
 - The distance that those rules use is within 0.501 mm of the straight line between the two positions, worked out in floats, for recorders up to 10,000 km apart.
 
 For any folder given to `load`:
@@ -96,6 +95,11 @@ For any folder given to `load`:
 Those proofs start from the rows that Stet's CSV library finds in a file's text, and don't say that a good survey is accepted. Stet's runtime keeps the handle inside its folder, which is tested with links on a real disk.
 
 ## What's only tested
-- Turning a file's text into rows: that drawn surveys are accepted and load back as they were written, and that a bad row is refused. Also the order of the files, and which error is given.
-- That a distance is the same in both directions, that one of whole millimetres comes out exact, and that recorders over 10,000 km apart are never taken to be near.
-- That the order of the input makes no difference, even if two recorders share a name.
+- Turning a file's text into rows. Generated surveys are accepted and load back as they were written, and bad rows are refused.
+- The order of the files in a survey, and which error `load` gives.
+- That a distance, and so a match, is the same both ways round.
+- That a distance of whole millimetres comes out exact, and that recorders over 10,000 km apart are never taken to be near.
+- That the order of the input makes no difference, and how a tie is broken between two recorders that share a name.
+
+## What's checked as it runs
+Names can't be blank, positions have to be finite and confidences have to be from 0 to 1. Clock errors and the hearing range can't be negative, and the speed of sound has to be above 0. `load` fails on a file that breaks one of those rules, and your own code panics if it builds such a value.
