@@ -126,3 +126,9 @@ test "the order of the input makes no difference if two recorders share a name" 
   expect calls.map(call => call.detections.size) == [2, 1]
   expect merge([other, second, first], usual) == calls
 }
+
+// If each row were tried against every call before it, this would run out of time.
+test "a recorder whose clock has stuck doesn't stall the merge" {
+  stuck = wren(recorder_at("a", 0.0), 0)
+  expect merge(List.filled(100_000, stuck), usual).size == 100_000
+}
