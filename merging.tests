@@ -132,3 +132,17 @@ test "a recorder whose clock has stuck doesn't stall the merge" {
   stuck = wren(recorder_at("a", 0.0), 0)
   expect merge(List.filled(100_000, stuck), usual).size == 100_000
 }
+
+// These run out of time if the work grows with the number of rows that share a window.
+test "a long survey is merged in good time, whatever its clocks and its recorders" {
+  day_ms = 86_400_000
+  (a_error_ms, b_error_ms, gap_ms) =
+    each((0, 0, 0), (day_ms, 0, 250), (0, day_ms, 250), (day_ms, day_ms, 250))
+  (b_name, b_x, calls_per_song) = each(("b", 50.0, 1), ("b", 500.0, 2), ("a", 50.0, 2))
+  a = recorder_at("a", 0.0, clock_error_ms: a_error_ms)
+  b = recorder_at(b_name, b_x, clock_error_ms: b_error_ms)
+
+  songs = 50_000
+  heard = List.filled_by(2 * songs, i => wren(if i % 2 == 0 { a } else { b }, i / 2 * gap_ms))
+  expect merge(heard, usual).size == songs * calls_per_song
+}
