@@ -63,7 +63,7 @@ Two detections *match* if they're of one species, they come from different recor
 
 A detection joins the oldest call whose detections it all matches, or else starts a new one. So recorders that are out of range of each other never share a call, even if one between them heard it too. A call counts at one site, which is that of its most confident detection. NOTES.md lists the choices that were made where the spec is silent.
 
-A million detections from 400 recorders take about 2 s and 260 MB to load, tally and print. The time grows with the number of calls of one species that fall in one window, so the same number took a minute when they were all of one species and every clock error was 60 s.
+A million detections from 400 recorders take about 2 s and 260 MB to load, tally and print. Poor clocks make that a few times slower, but a recorder is never tried twice against one call, so the time grows no faster than the calls times the recorders.
 
 ## Testing your program
 A test in a .tests file that says `with chorus` gets a disk in memory with three surveys: surveys/pair, surveys/line and surveys/two_sites. chorus.fakes says what's in each, and has `write_fake_survey` for making your own.

@@ -76,7 +76,11 @@ fn sweep(take detections: List<Detection>, settings: Settings) -> List<MergedDet
   claim result.size <= old detections.size
 
   // `open` has the positions of the calls that a detection might still join, oldest first.
-  var calls = List<MergedDetection>(), open = List<Size>()
+  var calls = List<MergedDetection>(), open = List<Size>(), left_open = 0
+
+  // A call that turns a detection away would turn away all that its recorder heard later. So each
+  // recorder's search resumes after the call that its last detection went to.
+  var resume_at = Map<RecorderKey, Size>()
   for done, next in take detections {
     // The calls hold exactly the detections that have been taken so far.
     invariant every detection: Detection {
@@ -90,9 +94,8 @@ fn sweep(take detections: List<Detection>, settings: Settings) -> List<MergedDet
     // Each detection went to the oldest call that it could, and had its turn before those to come.
     invariant were_filled_in_turn(calls, settings)
     invariant every later in (old detections)[done..] { has_last_turn(later, calls) }
-    invariant every call in calls {
-      every later in (old detections)[done..] { is_in_order(call.detections[0], later) }
-    }
+    invariant every later in (old detections)[done..] { comes_last(later, calls) }
+    invariant is_in_species_order(calls)
 
     invariant every j in 0..open.size {
       open[j] < calls.size and every i in 0..j { open[i] < open[j] }
@@ -105,28 +108,51 @@ fn sweep(take detections: List<Detection>, settings: Settings) -> List<MergedDet
       }
     }
 
-    open.retain(at => not is_out_of_reach(calls[at].detections[0], next, settings))
+    // A search only skips calls that would turn its detection away.
+    invariant every later in (old detections)[done..] {
+      all_clash(calls, resume_at.get(later.recorder.key()) else 0, later, settings)
+    }
+
+    // Closing calls visits all the open ones, so it waits until their number has doubled.
+    if open.size > 2 * left_open {
+      open.retain(at => not is_out_of_reach(calls[at].detections[0], next, settings))
+      left_open = open.size
+    }
 
     spec before = calls
     spec placed = next
+    spec rest = (old detections)[done + 1..]
     prove every at, call in calls {
       open.has(at) or not is_match(call.detections[0], next, settings)
     }
 
+    recorder = next.recorder.key()
+    first_untried = resume_at.get(recorder) else 0
+    untried = open[open.partition_point(at => at < first_untried)..]
+
     // Joining the oldest call, and not the nearest in time, pairs a quick song's notes in order.
-    if open.first_where(at => calls[at].accepts(next, settings)) is some(at) {
+    if untried.first_where(at => calls[at].accepts(next, settings)) is some(at) {
       prove every i in 0..at { clashes(calls[i], next, settings) }
       calls[at].detections.push(next)
+      resume_at[recorder] = at + 1
       proof joining_keeps_turns(before, calls, at, placed, settings)
+      proof placing_keeps_clashes(before, calls, at, placed, rest, settings)
     } else {
       open.push(calls.size)
       calls.push(MergedDetection { detections: [next] })
+      resume_at[recorder] = calls.size
       proof starting_keeps_turns(before, calls, placed, settings)
+      proof placing_keeps_clashes(before, calls, before.size, placed, rest, settings)
     }
   }
 
   calls
 }
+
+// A recorder's name and position. A caller may give one name to recorders in two places.
+type RecorderKey = (Text, u64, u64)
+
+fn Recorder.key(self) -> RecorderKey { (@name, @position.x.bits(), @position.y.bits()) }
 
 fn MergedDetection.accepts(self, detection: Detection, settings: Settings) -> Bool {
   claim result == every member in @detections { is_match(member, detection, settings) }

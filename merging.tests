@@ -127,6 +127,16 @@ test "the order of the input makes no difference if two recorders share a name" 
   expect merge([other, second, first], usual) == calls
 }
 
+test "a call that's out of one recorder's range is still open to another of the same name" {
+  heard = [
+    wren(recorder_at("a", 0.0), 0),
+    wren(recorder_at("b", each(500.0, 0.0), 500.0), 10),
+    wren(recorder_at("b", 0.0, 50.0), 20),
+  ]
+
+  expect described(merge(heard, usual)) == ["a@0 b@20", "b@10"]
+}
+
 // If each row were tried against every call before it, this would run out of time.
 test "a recorder whose clock has stuck doesn't stall the merge" {
   stuck = wren(recorder_at("a", 0.0), 0)

@@ -86,3 +86,72 @@ spec fn is_in_species_order(calls: [MergedDetection]) -> Bool {
     }
   }
 }
+
+spec fn comes_last(next: Detection, calls: [MergedDetection]) -> Bool {
+  every call in calls {
+    every member in call.detections { is_in_order(member, next) }
+  }
+}
+
+spec fn all_clash(calls: [MergedDetection], end: Int, next: Detection, settings: Settings) -> Bool {
+  end <= calls.size and every i in 0..end { clashes(calls[i], next, settings) }
+}
+
+// What a recorder hears later is only further from a detection that it has already missed.
+proof fn mismatch_lasts(member: Detection, next: Detection, later: Detection, settings: Settings) {
+  require is_in_order(member, next), is_in_order(next, later)
+  require later.recorder.key() == next.recorder.key(), not is_match(member, next, settings)
+  claim not is_match(member, later, settings)
+
+  prove identical(later.recorder.position, next.recorder.position)
+}
+
+proof fn clash_lasts(call: MergedDetection, next: Detection, later: Detection, settings: Settings) {
+  require every member in call.detections { is_in_order(member, next) }
+  require is_in_order(next, later), later.recorder.key() == next.recorder.key()
+  require clashes(call, next, settings)
+  claim clashes(call, later, settings)
+
+  prove every member in call.detections {
+    if not is_match(member, next, settings) { not is_match(member, later, settings) }
+  } by {
+    mismatch_lasts(member, next, later, settings)
+  }
+}
+
+// Once `next` is in the call at `at`, its recorder can skip that call and the older ones, and any
+// other recorder can skip what it could before.
+proof fn placing_keeps_clashes(
+  before: [MergedDetection],
+  after: [MergedDetection],
+  at: Int,
+  next: Detection,
+  rest: [Detection],
+  settings: Settings,
+) {
+  require 0 <= at <= before.size, after.size == max(before.size, at + 1)
+  require every i in 0..before.size { i == at or identical(after[i], before[i]) }
+  require identical(
+    after[at].detections,
+    if at < before.size { before[at].detections + [next] } else { [next] },
+  )
+  require all_clash(before, at, next, settings), comes_last(next, before)
+  require every later in rest { is_in_order(next, later) }
+  claim every later in rest {
+    if later.recorder.key() == next.recorder.key() { all_clash(after, at + 1, later, settings) }
+  }
+
+  claim every later in rest {
+    every end: Int {
+      if all_clash(before, end, later, settings) { all_clash(after, end, later, settings) }
+    }
+  }
+
+  prove every later in rest {
+    every i in 0..at {
+      if later.recorder.key() == next.recorder.key() { clashes(before[i], later, settings) }
+    }
+  } by {
+    clash_lasts(before[i], next, later, settings)
+  }
+}
