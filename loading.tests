@@ -127,6 +127,14 @@ test "a spreadsheet's file loads, whatever its columns' order" {
   expect rows_loaded() == all_rows
 }
 
+test "spaces around a quoted cell are ignored" {
+  Fs.write_file(
+    "survey/recorders.csv",
+    "{recorders_header}a,ash,0,0,0\nb, \"Oak, north\" , 1, 1, 0\n",
+  )
+  expect loaded().recorders[1].site == "Oak, north"
+}
+
 test "a recorder that heard nothing has just a header" {
   Fs.write_file("survey/b.csv", detections_header)
   expect loaded().recorders.size == 2 and rows_loaded() == all_rows[..2]
