@@ -90,23 +90,52 @@ type DrawnFile {
   rows: DrawnRows,
 }
 
-fn Label.cell(self) -> Text { "\"{@text.replace("\"", "\"\"")}\"" }
+table Padding | text: Str {
+  bare        | ""
+  space       | " "
+  mixed       | " \t "
+}
 
-test "any survey loads just as it was written" (files: Map<Label, DrawnFile>, is_crlf: Bool) {
-  line_end = if is_crlf { "\r\n" } else { "\n" }
-  var listing = "{recorders_header.trim()}{line_end}"
+// The ways of writing a file that README.md says make no difference.
+type Style {
+  before_cell: Padding,
+  after_cell: Padding,
+  quotes_every_cell: Bool,
+  has_extra_column: Bool,
+  first_column: u8,
+  is_crlf: Bool,
+}
+
+fn Style.cell(self, text: Str) -> Text {
+  is_quoted = @quotes_every_cell or text.has('"') or text.has(',')
+  cell = if is_quoted { "\"{text.replace("\"", "\"\"")}\"" } else { copy text }
+  "{@before_cell.text}{cell}{@after_cell.text}"
+}
+
+fn Style.line(self, take cells: List<Text>) -> Text {
+  if @has_extra_column { cells.push("a note,\non two lines") }
+  line = List.filled_by(cells.size, i => @cell(cells[(i + @first_column) % cells.size])).join(",")
+  line + if @is_crlf { "\r\n" } else { "\n" }
+}
+
+test "any survey loads just as it was written" (files: Map<Label, DrawnFile>, style: Style) {
+  var listing = style.line(["recorder", "site", "x_m", "y_m", "clock_error_ms"])
   var written = Survey { recorders: [], detections: [] }
   for name, file in files {
-    listing.add(
-      "{name.cell()},{file.site.cell()},{file.x},{file.y},{file.clock_error_ms}{line_end}"
-    )
+    listing.add(style.line([
+      name.text,
+      file.site.text,
+      "{file.x}",
+      "{file.y}",
+      "{file.clock_error_ms}",
+    ]))
     recorder = recorder_at(name.text, file.x, file.y, file.clock_error_ms, file.site.text)
     written.recorders.push(recorder)
 
-    var text = detections_header.trim() + line_end
+    var text = style.line(["species", "time_ms", "confidence"])
     for DrawnRow { species, time_ms, confidence, repeats } in file.rows {
       for _ in 0..repeats {
-        text.add("{species.cell()},{time_ms},{confidence}{line_end}")
+        text.add(style.line([species.text, "{time_ms}", "{confidence}"]))
         written.detections.push(Detection { recorder, species: species.text, time_ms, confidence })
       }
     }
