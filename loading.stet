@@ -178,18 +178,23 @@ fn recorder_name_of(file: Str) -> Str? {
   if (try extension).equals_no_case_ascii("csv") { name } else { none }
 }
 
+// `trim_cells` doesn't allow spaces around a quoted cell. `csv.decode_with` could, but it limits a
+// row's size, so the text is repaired first.
+const spaced_quotes = csv.Leniency { trim_around_quotes: true }
+const trimmed_cells = csv.RecordOptions { trim_cells: true }
+
 fn read_rows<Row: csv.Csv + Owned>(folder: grants.Readable, file: Str) -> List<Row> {
   // The claims about a survey's rows stop here, and take the CSV library's answer as given.
   claim if succeeds {
     any grants.Readable.read_text(_, name, _) returned text {
       name == file
-        and csv.decode<Row>(text, ',', csv.RecordOptions { trim_cells: true }) returns rows
+        and csv.decode<Row>(csv.repair(text, ',', spaced_quotes), ',', trimmed_cells) returns rows
         and identical(result, rows)
     }
   }
 
   text = folder.read_text(file)
-  csv.decode<Row>(text, ',', csv.RecordOptions { trim_cells: true }) catch error {
+  csv.decode<Row>(csv.repair(text, ',', spaced_quotes), ',', trimmed_cells) catch error {
     problem: Problem = match error {
       csv.ParseError(parse) => :bad_csv(parse)
       csv.RecordError(record) => :bad_cell(record)
