@@ -85,7 +85,7 @@ For any detections and settings given to `tally`:
 - Each count is the number of merged detections of that species at that site, and a call's site is that of its most confident detection, with ties broken as NOTES.md says.
 - The counts add up to the number of merged detections, which is never more than the number of detections kept. Every species with a detection that was kept has a count.
 - The calls are in order of time and then of species. The counts are in order of site and then of species, and none is 0.
-- The distance that those rules use is within 0.501 mm of the straight line between the two positions, worked out in floats, for recorders up to 10,000 km apart.
+- The distance that those rules use is within 0.501 mm of the straight line between the two positions, worked out in floats, for recorders up to 10,000 km apart. Any that are further apart than that from east to west, or from north to south, are never taken to be nearer than 10,000 km, less a millimetre.
 
 For any folder given to `load`:
 - It does nothing to files but list and read them through the folder handle that it's given.
@@ -98,7 +98,7 @@ Those proofs start from the rows that Stet's CSV library finds in a file's text,
 - Turning a file's text into rows. Generated surveys are accepted and load back as they were written, and bad rows are refused.
 - The order of the files in a survey, and which error `load` gives.
 - That a distance, and so a match, is the same both ways round.
-- That a distance of whole millimetres comes out exact, and that recorders over 10,000 km apart are never taken to be near.
+- That a distance of whole millimetres comes out exact.
 - That the order of the input makes no difference, and how a tie is broken between two recorders that share a name.
 
 ## What's checked as it runs

@@ -39,6 +39,11 @@ fn distance_mm(from: Position, to: Position) -> Int? {
       and (F64(mm) / 1000.0 - (east_m * east_m + north_m * north_m).sqrt()).abs() <= 0.000501
   }
 
+  // Recorders that are further apart than that are never taken to be near.
+  claim if east_m.abs() > 1e7 or north_m.abs() > 1e7 {
+    (result else Int.max_value()) >= 9_999_999_999
+  }
+
   offset = (to - from) * 1000.0
   length_mm = (offset.x * offset.x + offset.y * offset.y).sqrt()
   proof scaling_keeps_length(east_m, north_m)
