@@ -205,6 +205,7 @@ test "a recorder can't be listed twice" {
 test "a bad detection is refused, with its line and column" {
   (row, column) = each(
     (" ,5,0.5", "species"),
+    ("\u{a0},5,0.5", "species"),
     ("WREN,5.5,0.5", "time_ms"),
     ("WREN,,0.5", "time_ms"),
     ("WREN,9223372036854775808,0.5", "time_ms"),
@@ -223,6 +224,7 @@ test "a bad recorder is refused, with its line and column" {
   (row, column) = each(
     (",oak,0,0,0", "recorder"),
     ("b,,0,0,0", "site"),
+    ("b,\u{a0},0,0,0", "site"),
     ("b,oak,inf,0,0", "x_m"),
     ("b,oak,1e999,0,0", "x_m"),
     ("b,oak,0,NaN,0", "y_m"),
@@ -233,6 +235,10 @@ test "a bad recorder is refused, with its line and column" {
   expect loaded() fails SurveyError { file: "recorders.csv", problem: :bad_cell(error) }
     and error.line == 3
     and error.column == column
+}
+
+test "a caller can't make a blank name either" {
+  expect Name.of(each("", " ", "\t\n", "\u{a0}", "\u{feff}")) is none
 }
 
 test "a file with no header isn't taken for a silent recorder" {
