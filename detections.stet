@@ -3,7 +3,7 @@
 part of chorus
 
 // A species code, or the name of a recorder or a site. Names are compared exactly.
-pub type Name = Text where not it.is_empty(), "can't be blank"
+pub type Name = Text where not it.is_blank(), "can't be blank"
 
 pub type Confidence = F64 where 0.0 <= it <= 1.0, "has to be from 0 to 1"
 
