@@ -31,12 +31,19 @@ test "two sites share a wren, and count it once" {
   expect tally_of("surveys/two_sites").set_aside.size == 1
 }
 
-fn own_disk() -> FakeDisk {
+fn own_disk(recorder: Text) -> FakeDisk {
   var disk = FakeDisk.new()
-  chorus.write_fake_survey(edit disk, "mine", [("n,fen,0,0,0", ["BITTERN,5,1"])])
+  chorus.write_fake_survey(edit disk, "mine", [(recorder, ["BITTERN,5,1"])])
   disk
 }
 
-test "a test can have a survey of its own" with Fs, Disk, FileInfo, FileControl = own_disk() {
+test "a test can have a survey of its own"
+    with Fs, Disk, FileInfo, FileControl = own_disk("n,fen,0,0,0") {
+  expect counts_in("mine") == ["fen BITTERN 1"]
+}
+
+test "a fake recorder's name may be spaced or quoted, as in a real file"
+    with Fs, Disk, FileInfo, FileControl =
+      own_disk(each("n ,fen,0,0,0", "\"n\",fen,0,0,0", " \"n, 2\" ,fen,0,0,0")) {
   expect counts_in("mine") == ["fen BITTERN 1"]
 }
