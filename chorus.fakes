@@ -49,7 +49,10 @@ pub fn write_fake_survey(edit disk: FakeDisk, folder: Str, recorders: [(Text, Li
   var listing = "recorder,site,x_m,y_m,clock_error_ms\n"
   for (recorder, rows) in recorders {
     listing.add("{recorder}\n")
-    (name, _) = recorder.cut(',')
+
+    // A test may give a bad row on purpose, and `load` then fails before it looks for this file.
+    listed = csv.rows(csv.repair(recorder, ',', spaced_quotes), ',') catch _ { continue }
+    name = (listed.first() else continue)[0].trim()
     disk.write_file("{folder}/{name}.csv", "species,time_ms,confidence\n{rows.join("\n")}\n")
   }
 

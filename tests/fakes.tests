@@ -47,3 +47,8 @@ test "a fake recorder's name may be spaced or quoted, as in a real file"
       own_disk(each("n ,fen,0,0,0", "\"n\",fen,0,0,0", " \"n, 2\" ,fen,0,0,0")) {
   expect counts_in("mine") == ["fen BITTERN 1"]
 }
+
+test "a fake survey can have a bad row"
+    with Fs, Disk, FileInfo, FileControl = own_disk(each("\"n,fen,0,0,0", ",fen,0,0,0")) {
+  expect counts_in("mine") fails chorus.SurveyError { file: "recorders.csv", .. }
+}
