@@ -46,13 +46,13 @@ recorders.csv lists the recorders. Positions are in metres on a flat map, and a 
     r1,Oak Wood,0,0,15
     r2,Oak Wood,60,0,15
 
-Each recorder has one file that's named after it, such as r1.csv. Times are whole milliseconds from any moment that all the recorders share, and confidences are from 0 to 1. If a recorder heard nothing, its file has just the header.
+Each recorder has one file that's named after it, such as r1.csv, so it can't be called `recorders` or start with a dot. Times are whole milliseconds from any moment that all the recorders share, and confidences are from 0 to 1. If a recorder heard nothing, its file has just the header.
 
     species,time_ms,confidence
     ROBIN,12040,0.94
     WREN,15310,0.71
 
-Files are UTF-8. Rows and columns can be in any order, and extra columns and spaces around a cell are ignored. Names and species codes are compared exactly, so `Wren` isn't `WREN`. Subfolders aren't searched. Anything whose name starts with a dot or doesn't end in .csv (in either case) is left alone, and the rest is taken for a recorder's file, so a subfolder named old.csv is refused.
+Files are UTF-8. Rows and columns can be in any order, and extra columns and spaces around a cell are ignored, but no heading may be repeated. Names and species codes are compared exactly, so `Wren` isn't `WREN`. Subfolders aren't searched. Anything whose name starts with a dot or doesn't end in .csv (in either case) is left alone, and the rest is taken for a recorder's file, so a subfolder named old.csv is refused.
 
 `load` fails with a `SurveyError` that names the file if a row is bad, a recorder is listed twice, or the .csv files don't match the recorders one for one. It fails with an `io.Error` if a file can't be read, or is a link that leads out of the folder.
 
@@ -95,7 +95,7 @@ For any folder given to `load`:
 Those proofs start from the rows that Stet's CSV library finds in a file's text, and don't say that a good survey is accepted. Stet's runtime keeps the handle inside its folder, which is tested with links on a real disk.
 
 ## What's only tested
-- Turning a file's text into rows. Generated surveys are accepted and load back as they were written, and bad rows are refused.
+- Turning a file's text into rows. Generated surveys are accepted and load back as they were written, and bad rows are refused. A damaged file is refused, or has a detection for each line that it still has.
 - The order of the files in a survey, and which error `load` gives.
 - That a distance, and so a match, is the same both ways round.
 - That a distance of whole millimetres comes out exact.

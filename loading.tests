@@ -197,6 +197,13 @@ test "the files have to match the recorders, one for one" {
   expect refusal() == "recorders.csv: recorder b has no detection file, which would be b.csv"
 }
 
+test "a recorder whose file would be hidden, or would be the list itself, is refused" {
+  name = each(".c", "recorders")
+  Fs.write_file("survey/.c.csv", detections_header)
+  Fs.write_file("survey/recorders.csv", "{recorders_header}a,x,0,0,0\nb,x,0,0,0\n{name},x,0,0,0\n")
+  expect loaded() fails SurveyError { problem: :no_file(missing), .. } and missing == name
+}
+
 test "a recorder can't be listed twice" {
   Fs.write_file("survey/recorders.csv", "{recorders_header}a,ash,0,0,0\nb,oak,1,1,0\na,elm,5,5,0\n")
   expect refusal() == "recorders.csv: recorder a is listed twice"
@@ -273,6 +280,38 @@ test "a file that could be misread as fewer rows is refused, and the message say
 
   Fs.write_file("survey/b.csv", text)
   expect refusal() == message
+}
+
+test "a heading can't be repeated, since either column might be the right one" {
+  heading = each("confidence", "note")
+  Fs.write_file("survey/b.csv", "species,time_ms,confidence,note,{heading}\nWREN,1,1,0,0\n")
+  expect refusal() == "b.csv: two columns have the same name, on line 1"
+}
+
+table Scrap | text: Str {
+  nothing   | ""
+  comma     | ","
+  space     | " "
+  newline   | "\n"
+  carriage  | "\r"
+  zero      | "\u{0}"
+  minus     | "-"
+  digit     | "7"
+}
+
+type Damage { at: u8, lost_bytes: Repeats, scrap: Scrap }
+
+test "a damaged file is refused, or has a detection for each line" (damages: List<Damage>) {
+  var rows = "ROBIN,12040,0.94\r\nWREN, 15310, 0.71\n,,\n\nBLACKBIRD,-31200,1\n"
+  for Damage { at, lost_bytes, scrap } in damages {
+    from = at % (rows.size + 1)
+    rows = "{rows[..from]}{scrap.text}{rows[min(from + lost_bytes - 1, rows.size)..]}"
+  }
+
+  Fs.write_file("survey/b.csv", detections_header + rows)
+  survey = loaded() catch SurveyError(_) { return }
+  expect survey.detections.count(d => d.recorder.name == "b")
+    == rows.lines().count(line => not line.replace(",", "").is_blank())
 }
 
 test "a file that isn't UTF-8 is refused, since two species could be read as one" {
