@@ -3,10 +3,12 @@
 ## Open questions about the spec
 1. **Is a recorder's "known clock error" a bound or an offset?** It's taken as a bound: 20 means that the clock is within 20 ms of the truth, either way. The "clock tolerance" of two recorders is the sum of their bounds. A negative error is refused, and no time is ever shifted, so a known offset has to be taken out of the files first.
 2. **What is a site, and where does a call count if two sites hear it?** Each recorder names its site. A call counts once, at the site of its most confident detection, so that sites can be added up. A tie goes to the earlier detection, and then to the recorder whose name sorts first.
-3. **What if A matches B and B matches C, but A doesn't match C?** The spec asks both that matching detections merge and that every pair in a merged detection matches. The second wins. Detections are taken in order of the earliest that they could have happened (time less clock error), and each joins the oldest merged detection that it wholly matches. Another grouping could sometimes give a lower count.
+3. **What if A matches B and B matches C, but A doesn't match C?** The spec asks both that matching detections merge and that every pair in a merged detection matches. The second wins. Detections are taken in order of the earliest that they could have happened (time less clock error), and each joins the oldest merged detection that it wholly matches. Another grouping can give a lower count: if only neighbours match in a line A, B, C, D, and B and C come first, that's three calls where two would do. A poor clock makes this common, since its detections go first and each can split a call that the good clocks agree on. In a simulated 5 by 5 grid, one clock with an error of 60 s raised the count by up to 6%. The alternative is to merge the good clocks first, and fit the poor ones in afterwards.
 4. **Is a confidence exactly at the floor kept?** The spec only speaks of above and below. It's kept.
 5. **What is the hearing range?** The spec gives no figure, so the caller has to. It's the greatest distance between two recorders that can hear the same bird.
 6. **What do the files look like?** The spec gives no format, so README.md defines one in CSV. Each recorder has exactly one file, directly in the survey folder, and subfolders aren't searched.
+7. **Should a file have to end with a line break?** It needn't, since many programs write none. So a copy that's cut off in a row's last cell isn't noticed, and a confidence of 0.94 can be read as 0.9, or as 0 and set aside. Requiring one would catch that, though not a cut between two rows.
+8. **Should a name with an invisible character be refused?** Names are compared exactly, so `WREN` followed by a no-break space, or after a damaged card's zero bytes, is a second species that looks the same and never merges with the first. The alternatives are to refuse such names, or to check species against a list.
 
 ## Rules that must always hold
 1. No detection is lost or used twice. One below the confidence floor is set aside, and any other is in exactly one merged detection.
@@ -21,4 +23,5 @@
 - The distance between two recorders is rounded to the nearest millimetre, so that a grid whose spacing equals the hearing range is in range wherever its origin is.
 - If two detections could have happened equally early, the one whose recorder's name sorts first is taken first. Of one recorder's rows at one time, the most confident is. So that's the one that joins a call which has room for only one, and it can decide the call's site. If a caller gives two recorders one name, a tie that's left goes by time, site and position.
 - Two identical rows in one file are two calls.
+- A name is blank if it has only whitespace, including no-break and zero-width spaces.
 - A file of zero bytes is refused, since it may be a copy that failed.
