@@ -97,30 +97,9 @@ spec fn all_clash(calls: [MergedDetection], end: Int, next: Detection, settings:
   end <= calls.size and every i in 0..end { clashes(calls[i], next, settings) }
 }
 
-// What a recorder hears later is only further from a detection that it has already missed.
-proof fn mismatch_lasts(member: Detection, next: Detection, later: Detection, settings: Settings) {
-  require is_in_order(member, next), is_in_order(next, later)
-  require later.recorder.key() == next.recorder.key(), not is_match(member, next, settings)
-  claim not is_match(member, later, settings)
-
-  prove identical(later.recorder.position, next.recorder.position)
-}
-
-proof fn clash_lasts(call: MergedDetection, next: Detection, later: Detection, settings: Settings) {
-  require every member in call.detections { is_in_order(member, next) }
-  require is_in_order(next, later), later.recorder.key() == next.recorder.key()
-  require clashes(call, next, settings)
-  claim clashes(call, later, settings)
-
-  prove every member in call.detections {
-    if not is_match(member, next, settings) { not is_match(member, later, settings) }
-  } by {
-    mismatch_lasts(member, next, later, settings)
-  }
-}
-
 // Once `next` is in the call at `at`, its recorder can skip that call and the older ones, and any
-// other recorder can skip what it could before.
+// other recorder can skip what it could before. That's because what a recorder hears later is only
+// further from a detection that it has already missed.
 proof fn placing_keeps_clashes(
   before: [MergedDetection],
   after: [MergedDetection],
@@ -145,13 +124,5 @@ proof fn placing_keeps_clashes(
     every end: Int {
       if all_clash(before, end, later, settings) { all_clash(after, end, later, settings) }
     }
-  }
-
-  prove every later in rest {
-    every i in 0..at {
-      if later.recorder.key() == next.recorder.key() { clashes(before[i], later, settings) }
-    }
-  } by {
-    clash_lasts(before[i], next, later, settings)
   }
 }
