@@ -99,6 +99,7 @@ Those proofs start from the rows that Stet's CSV library finds in a file's text,
 - The order of the files in a survey, and which error `load` gives.
 - That a distance, and so a match, is the same both ways round.
 - That a distance of whole millimetres comes out exact.
+- That merging stays fast when clocks are poor or stuck.
 - That the order of the input makes no difference, and how a tie is broken between two recorders that share a name.
 
 ## What's checked as it runs
