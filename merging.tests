@@ -80,6 +80,42 @@ test "a poor clock's detection still finds its call after many others have passe
   expect calls.size == 51 and calls[0] == "near@59000 poor@0"
 }
 
+test "a poor clock doesn't split two calls that the good clocks agree on" {
+  heard = [
+    wren(recorder_at("a", 120.0, clock_error_ms: 10), 100_000),
+    wren(recorder_at("b", 180.0, clock_error_ms: 10), 100_100),
+    wren(recorder_at("q", 0.0, clock_error_ms: 10), 101_000),
+    wren(recorder_at("p", 60.0, clock_error_ms: 2000), 101_050),
+  ]
+
+  expect described(merge(heard, usual)) == ["a@100000 b@100100", "p@101050 q@101000"]
+}
+
+test "a poor clock's detection joins a call from either end of its window, and no further" {
+  a = wren(recorder_at("a", 0.0, clock_error_ms: 10), 100_000)
+  b = wren(recorder_at("b", 60.0, clock_error_ms: 10), 100_100)
+  p = recorder_at("p", 30.0, clock_error_ms: 60_000)
+  expect described(merge([a, b, wren(p, 160_097)], usual)) == ["a@100000 b@100100 p@160097"]
+  expect described(merge([a, b, wren(p, 40_003)], usual)) == ["a@100000 b@100100 p@40003"]
+  expect described(merge([a, b, wren(p, 160_098)], usual)) == ["a@100000 b@100100", "p@160098"]
+}
+
+test "a poor clock's detection joins the oldest call, even if another is nearer in time" {
+  a = recorder_at("a", 0.0, clock_error_ms: 10)
+  p = recorder_at("p", 30.0, clock_error_ms: 60_000)
+  expect described(merge([wren(a, 1000), wren(a, 5000), wren(p, 4900)], usual))
+    == ["a@1000 p@4900", "a@5000"]
+}
+
+test "of two detections that could have happened equally late, the first by name joins the call" {
+  // a and c are out of range of each other, and a could have happened as late as 1050.
+  a = wren(recorder_at("a", 0.0, clock_error_ms: 10), 1040)
+  b = wren(recorder_at("b", 60.0), 1000)
+  c = recorder_at("c", 120.0, clock_error_ms: 50)
+  expect described(merge([a, b, wren(c, 1000)], usual)) == ["a@1040 b@1000", "c@1000"]
+  expect described(merge([a, b, wren(c, 999)], usual)) == ["b@1000 c@999", "a@1040"]
+}
+
 test "calls come in order of time, and then of species" {
   a = recorder_at("a", 0.0)
   heard = [wren(a, 9), wren(a, -5), Detection { ..wren(a, 9), species: "ROBIN" }]
