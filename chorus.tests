@@ -16,6 +16,11 @@ fn wren(recorder: Frozen<Recorder>, time_ms: Int, confidence: Confidence = 0.9) 
   Detection { recorder, species: "WREN", time_ms, confidence }
 }
 
+fn Detection.with_clock_error(self, clock_error_ms: ClockErrorMs) -> Detection {
+  Recorder { name, site, position, .. } = @recorder
+  Detection { ..self, recorder: recorder_at(name, position.x, position.y, clock_error_ms, site) }
+}
+
 // Describes each call by its detections, as in "a@0 b@40".
 fn described(calls: [MergedDetection]) -> List<Text> {
   calls.map(call => call.detections.map(d => "{d.recorder.name}@{d.time_ms}").sorted().join(" "))
@@ -117,12 +122,16 @@ fn whole_mm(metres: F64) -> Int {
   (metres * 1000.0).round().to_int() else panic("it's on the map")
 }
 
-// Tries each detection against every call so far, with none ever closed.
 fn plainly_merged(detections: [Detection], settings: Settings) -> List<MergedDetection> {
-  var calls = List<MergedDetection>()
   in_order = detections.sorted_by(
-    d => (d.time_ms - d.recorder.clock_error_ms, d.recorder.name[..], 1.0 - d.confidence)
+    d => (d.time_ms + d.recorder.clock_error_ms, d.recorder.name[..], 1.0 - d.confidence)
   )
+  plainly_merged_in_order(in_order, settings)
+}
+
+// Tries each detection against every call so far.
+fn plainly_merged_in_order(in_order: [Detection], settings: Settings) -> List<MergedDetection> {
+  var calls = List<MergedDetection>()
   for next in in_order {
     match calls.find_where(
       call => call.detections.all(member => plainly_match(member, next, settings))

@@ -228,12 +228,12 @@ pub spec fn is_in_turn(detections: [Detection]) -> Bool {
   }
 }
 
-// Within a species, turns go by the earliest that a detection could have happened, then by its
+// Within a species, turns go by the latest that a detection could have happened, then by its
 // recorder's name, and then to the more confident.
 pub spec fn has_earlier_turn(a: Detection, b: Detection) -> Bool {
   opaque
 
-  lead_ms = (b.time_ms - b.recorder.clock_error_ms) - (a.time_ms - a.recorder.clock_error_ms)
+  lead_ms = (b.time_ms + b.recorder.clock_error_ms) - (a.time_ms + a.recorder.clock_error_ms)
   wins_tie = a.recorder.name < b.recorder.name
     or (a.recorder.name == b.recorder.name and a.confidence > b.confidence)
   a.species == b.species and (lead_ms > 0 or (lead_ms == 0 and wins_tie))

@@ -133,6 +133,75 @@ test "merging agrees with a plain version, in any layout" (layout: Layout) {
   expect merge(heard, settings) == plainly_merged(heard, settings)
 }
 
+test "clocks whose error is over twice the survey's length never regroup the others" (
+  layout: Layout,
+  poor_posts: Set<Post>,
+) {
+  (heard, settings) = (layout.detections(), layout.settings())
+  poor_error_ms = 2 * layout.ms_of(12) + 3
+  var good = List<Detection>(), all = List<Detection>()
+  for at, hearing in layout.hearings {
+    if poor_posts.has(hearing.post) {
+      all.push(heard[at].with_clock_error(poor_error_ms))
+    } else {
+      good.push(heard[at])
+      all.push(heard[at])
+    }
+  }
+
+  good_parts = merge(all, settings).filter_map(call => {
+    detections = call.detections.filter(d => good.has(d))
+    if detections.is_empty() { none } else { MergedDetection { detections } }
+  })
+
+  expect described(good_parts).sorted() == described(merge(good, settings)).sorted()
+}
+
+// Birds sing every two seconds or so, in a 5 by 5 grid of recorders that are 60 m apart, and a song
+// carries 50 m. Each clock is good to 20 ms, apart from the poor ones, and is wrong by up to that.
+fn simulated_grid(
+  songs: Size,
+  poor_clocks: Size,
+  poor_error_ms: Size,
+  seed: u32,
+) -> List<Detection> {
+  var rng = random.new(seed), heard = List<Detection>()
+  poor = rng.sample(List.filled_by(25, i => i), poor_clocks)
+  recorders = List.filled_by(25, i => {
+    error_ms = if poor.has(i) { poor_error_ms } else { 20 }
+    recorder_at("r{i}", F64(i % 5 * 60), F64(i / 5 * 60), error_ms)
+  })
+
+  offsets_ms = recorders.map(r => rng.between(-r.clock_error_ms, r.clock_error_ms))
+  for song in 0..songs {
+    (x, y, sung_ms) = (240.0 * rng.float(), 240.0 * rng.float(), 2000 * song + rng.below(1000))
+    for i, recorder in recorders {
+      metres = (recorder.position.x - x).hypot(recorder.position.y - y)
+      if metres <= 50.0 {
+        heard.push(wren(recorder, sung_ms + whole_mm(metres) / 343 + offsets_ms[i]))
+      }
+    }
+  }
+
+  heard
+}
+
+test "poor clocks add no more than 1% to the count in a simulated grid" {
+  (poor_clocks, poor_error_ms) = each((1, 2000), (8, 2000), (1, 60_000), (8, 60_000))
+  seed = u32(each(0..5))
+  expect merge(simulated_grid(2000, 0, 0, seed), usual).size == 2000
+  expect merge(simulated_grid(2000, poor_clocks, poor_error_ms, seed), usual).size <= 2020
+}
+
+test "if every clock has the same error, detections are taken in order of time" (
+  layout: Layout,
+  error: Ticks,
+) {
+  heard = layout.detections().map(d => d.with_clock_error(layout.ms_of(error)))
+  by_time = heard.sorted_by(d => (d.time_ms, d.recorder.name[..], 1.0 - d.confidence))
+  expect merge(heard, layout.settings()) == plainly_merged_in_order(by_time, layout.settings())
+}
+
 test "the order of the input makes no difference" (rows: List<Row>, seed: u32) {
   heard = detections_of(rows)
   var shuffled = copy heard, rng = random.new(seed)
