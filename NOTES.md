@@ -3,7 +3,6 @@
 ## Open questions about the spec
 1. **Is a recorder's "known clock error" a bound or an offset?** It's taken as a bound: 20 means that the clock is within 20 ms of the truth, either way. The "clock tolerance" of two recorders is the sum of their bounds. A negative error is refused, and no time is ever shifted, so a known offset has to be taken out of the files first.
 2. **What is a site, and where does a call count if two sites hear it?** Each recorder names its site. A call counts once, at the site of its most confident detection, so that sites can be added up. A tie goes to the earlier detection, and then to the recorder whose name sorts first.
-3. **What if A matches B and B matches C, but A doesn't match C?** The spec asks both that matching detections merge and that every pair in a merged detection matches. The second wins. Detections are taken in order of the earliest that they could have happened (time less clock error), and each joins the oldest merged detection that it wholly matches. Another grouping can give a lower count: if only neighbours match in a line A, B, C, D, and B and C come first, that's three calls where two would do. A poor clock makes this common, since its detections go first and each can split a call that the good clocks agree on. In a simulated 5 by 5 grid, one clock with an error of 60 s raised the count by up to 6%. The alternative is to merge the good clocks first, and fit the poor ones in afterwards.
 4. **Is a confidence exactly at the floor kept?** The spec only speaks of above and below. It's kept.
 5. **What is the hearing range?** The spec gives no figure, so the caller has to. It's the greatest distance between two recorders that can hear the same bird.
 6. **What do the files look like?** The spec gives no format, so README.md defines one in CSV. Each recorder has exactly one file, directly in the survey folder, and subfolders aren't searched.
@@ -21,7 +20,8 @@
 
 ## Other rules
 - The distance between two recorders is rounded to the nearest millimetre, so that a grid whose spacing equals the hearing range is in range wherever its origin is.
-- If two detections could have happened equally early, the one whose recorder's name sorts first is taken first. Of one recorder's rows at one time, the most confident is. So that's the one that joins a call which has room for only one, and it can decide the call's site. If a caller gives two recorders one name, a tie that's left goes by time, site and position.
+- If two detections could have happened equally late, the one whose recorder's name sorts first is taken first. Of one recorder's rows at one time, the most confident is. So that's the one that joins a call which has room for only one, and it can decide the call's site. If a caller gives two recorders one name, a tie that's left goes by time, site and position.
+- Calls with the same time and species are listed oldest first, and a call's detections are in the order in which they were taken.
 - Two identical rows in one file are two calls.
 - A name is blank if it has only whitespace, including no-break and zero-width spaces.
 - A file of zero bytes is refused, since it may be a copy that failed.

@@ -61,9 +61,11 @@ Two detections *match* if they're of one species, they come from different recor
 
     difference in time <= distance / speed of sound + one clock's error + the other's
 
-A detection joins the oldest call whose detections it all matches, or else starts a new one. So recorders that are out of range of each other never share a call, even if one between them heard it too. A call counts at one site, which is that of its most confident detection. NOTES.md lists the choices that were made where the spec is silent.
+Detections are taken in order of the latest that they could have happened, which is time plus clock error. Each joins the oldest call whose detections it all matches, or else starts a new one, and the oldest is the one that was started first. So recorders that are out of range of each other never share a call, even if one between them heard it too. A call counts at one site, which is that of its most confident detection. NOTES.md lists the choices that were made where the spec is silent.
 
-A million detections from 400 recorders take about 2 s and 260 MB to load, tally and print. Poor clocks make that a few times slower, but a recorder is never tried twice against one call, so the time grows no faster than the calls times the recorders.
+No grouping is always right. This one needn't give the fewest calls, and a poor clock's detection may join a call that it didn't hear.
+
+A million detections from 400 recorders take about 2 s and 260 MB to load, tally and print. Poor clocks make that a few times slower, but a recorder is never tried twice against one call, so the time grows no faster than the calls times the recorders. If your own detections give one name several positions or clock errors, each counts as a recorder in that.
 
 ## Testing your program
 A test in a .tests file that says `with chorus` gets a disk in memory with three surveys: surveys/pair, surveys/line and surveys/two_sites. chorus.fakes says what's in each, and has `write_fake_survey` for making your own.
@@ -80,7 +82,7 @@ For any detections and settings given to `tally`:
 - The detections below the floor are set aside, and each of the others is in exactly one merged detection. None is made up.
 - Every two detections in a merged detection match, as defined above.
 - A call's `recorders()` are exactly those of its detections, each once and in order of name. Its `species()` is that of all its detections, and its `time_ms()` is the earliest of their times.
-- Each detection joins the oldest call whose detections it all matches. They're taken in order of the earliest that they could have happened, then of recorder name, and then the most confident first.
+- Each detection joins the oldest call whose detections it all matches. They're taken in order of the latest that they could have happened, then of recorder name, and then the most confident first.
 - No two merged detections are left apart if all their detections match, both ways round. That doesn't promise the fewest possible calls.
 - Each count is the number of merged detections of that species at that site, and a call's site is that of its most confident detection, with ties broken as NOTES.md says.
 - The counts add up to the number of merged detections, which is never more than the number of detections kept. Every species with a detection that was kept has a count.
@@ -99,6 +101,7 @@ Those proofs start from the rows that Stet's CSV library finds in a file's text,
 - The order of the files in a survey, and which error `load` gives.
 - That a distance, and so a match, is the same both ways round.
 - That a distance of whole millimetres comes out exact.
+- That poor clocks add no more than 1% to the count in a simulated grid. In other surveys they can add more.
 - That merging stays fast when clocks are poor or stuck.
 - That the order of the input makes no difference, and how a tie is broken between two recorders that share a name.
 

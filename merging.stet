@@ -50,10 +50,12 @@ fn merge(take detections: List<Detection>, settings: Settings) -> List<MergedDet
   calls
 }
 
-// Only equal detections tie, so that the order of the input makes no difference.
+// Going by the latest time puts a poor clock's detection after those of the good clocks that heard
+// the same call, so it joins their call and doesn't split an earlier one. Only equal detections
+// tie, so that the order of the input makes no difference.
 fn is_taken_before(a: Detection, b: Detection) -> Bool {
   if a.species != b.species { return a.species < b.species }
-  if a.earliest_ms() != b.earliest_ms() { return a.earliest_ms() < b.earliest_ms() }
+  if a.latest_ms() != b.latest_ms() { return a.latest_ms() < b.latest_ms() }
   if a.recorder.name != b.recorder.name { return a.recorder.name < b.recorder.name }
   if a.confidence != b.confidence { return a.confidence > b.confidence }
 
@@ -62,7 +64,7 @@ fn is_taken_before(a: Detection, b: Detection) -> Bool {
     < (b.time_ms, b.recorder.site[..], b.recorder.position.x, b.recorder.position.y)
 }
 
-// Takes the detections in order, and keeps only the recent calls open for them to join.
+// Takes the detections in order, and tries each against only the calls that it might join.
 fn sweep(take detections: List<Detection>, settings: Settings) -> List<MergedDetection> {
   proved require is_in_sweep_order(detections), is_in_turn(detections)
   claim every detection: Detection {
@@ -75,8 +77,7 @@ fn sweep(take detections: List<Detection>, settings: Settings) -> List<MergedDet
   claim is_in_species_order(result)
   claim result.size <= old detections.size
 
-  // `open` has the positions of the calls that a detection might still join, oldest first.
-  var calls = List<MergedDetection>(), open = List<Size>(), left_open = 0
+  var calls = List<MergedDetection>()
 
   // A call that turns a detection away would turn away all that its recorder heard later. So each
   // recorder's search resumes after the call that its last detection went to.
@@ -95,50 +96,34 @@ fn sweep(take detections: List<Detection>, settings: Settings) -> List<MergedDet
     invariant were_filled_in_turn(calls, settings)
     invariant every later in (old detections)[done..] { has_last_turn(later, calls) }
     invariant every later in (old detections)[done..] { comes_last(later, calls) }
-    invariant is_in_species_order(calls)
-
-    invariant every j in 0..open.size {
-      open[j] < calls.size and every i in 0..j { open[i] < open[j] }
-    }
-
-    // A call is only closed once nothing that's still to come could join it.
-    invariant every at, call in calls {
-      open.has(at) or every later in (old detections)[done..] {
-        is_out_of_reach(call.detections[0], later, settings)
-      }
-    }
+    invariant is_in_starting_order(calls)
 
     // A search only skips calls that would turn its detection away.
     invariant every later in (old detections)[done..] {
       all_clash(calls, resume_at.get(later.recorder.key()) else 0, later, settings)
     }
 
-    // Closing calls visits all the open ones, so it waits until their number has doubled.
-    if open.size > 2 * left_open {
-      open.retain(at => not is_out_of_reach(calls[at].detections[0], next, settings))
-      left_open = open.size
-    }
-
     spec before = calls
     spec placed = next
     spec rest = (old detections)[done + 1..]
-    prove every at, call in calls {
-      open.has(at) or not is_match(call.detections[0], next, settings)
-    }
 
+    // Calls are in the order of their first detections, so those that are out of reach come first.
     recorder = next.recorder.key()
-    first_untried = resume_at.get(recorder) else 0
-    untried = open[open.partition_point(at => at < first_untried)..]
+    untried = resume_at.get(recorder) else 0
+    first = untried + calls[untried..].partition_point(
+      call => is_out_of_reach(call.detections[0], next, settings)
+    )
+    prove all_clash(calls, first, next, settings)
 
     // Joining the oldest call, and not the nearest in time, pairs a quick song's notes in order.
-    if untried.first_where(at => calls[at].accepts(next, settings)) is some(at) {
+    if calls[first..].find_where(call => call.accepts(next, settings)) is some(offset) {
+      at = first + offset
       prove every i in 0..at { clashes(calls[i], next, settings) }
       calls[at].detections.push(next)
       resume_at[recorder] = at + 1
       proof joining_keeps_turns(before, calls, at, placed, settings)
       proof placing_keeps_clashes(before, calls, at, placed, rest, settings)
     } else {
-      open.push(calls.size)
       calls.push(MergedDetection { detections: [next] })
       resume_at[recorder] = calls.size
       proof starting_keeps_turns(before, calls, placed, settings)
@@ -149,10 +134,13 @@ fn sweep(take detections: List<Detection>, settings: Settings) -> List<MergedDet
   calls
 }
 
-// A recorder's name and position. A caller may give one name to recorders in two places.
-type RecorderKey = (Text, u64, u64)
+// All that a match takes from a recorder. A caller may give one name to recorders in two places, or
+// with two clocks.
+type RecorderKey = (Text, u64, u64, Int)
 
-fn Recorder.key(self) -> RecorderKey { (@name, @position.x.bits(), @position.y.bits()) }
+fn Recorder.key(self) -> RecorderKey {
+  (@name, @position.x.bits(), @position.y.bits(), @clock_error_ms)
+}
 
 fn MergedDetection.accepts(self, detection: Detection, settings: Settings) -> Bool {
   claim result == every member in @detections { is_match(member, detection, settings) }
@@ -160,7 +148,7 @@ fn MergedDetection.accepts(self, detection: Detection, settings: Settings) -> Bo
   @detections.all(member => could_be_one_call(member, detection, settings))
 }
 
-// Whether neither `next` nor anything that's sorted after it can match `earlier`.
+// Whether `next` can match neither `earlier` nor anything that's sorted before it.
 fn is_out_of_reach(earlier: Detection, next: Detection, settings: Settings) -> Bool {
   claim if result { not is_match(earlier, next, settings) }
 

@@ -242,6 +242,16 @@ test "a call that's out of one recorder's range is still open to another of the 
   expect described(merge(heard, usual)) == ["a@0 b@20", "b@10"]
 }
 
+test "a call that's too early for one recorder is still open to a poorer clock of the same name" {
+  heard = [
+    wren(recorder_at("a", 0.0), 0),
+    wren(recorder_at("b", 0.0), 1000),
+    wren(recorder_at("b", 0.0, clock_error_ms: 2000), 1500),
+  ]
+
+  expect described(merge(heard, usual)) == ["a@0 b@1500", "b@1000"]
+}
+
 // If each row were tried against every call before it, this would run out of time.
 test "a recorder whose clock has stuck doesn't stall the merge" {
   stuck = wren(recorder_at("a", 0.0), 0)
@@ -260,4 +270,12 @@ test "a long survey is merged in good time, whatever its clocks and its recorder
   songs = 50_000
   heard = List.filled_by(2 * songs, i => wren(if i % 2 == 0 { a } else { b }, i / 2 * gap_ms))
   expect merge(heard, usual).size == songs * calls_per_song
+}
+
+// This runs out of time if the good clocks try all the calls that the poor one could still join.
+test "one poor clock doesn't slow the merge of many good ones" {
+  good = List.filled_by(5000, i => recorder_at("r{i}", 500.0 * F64(i)))
+  var heard = List.filled_by(200_000, i => wren(good[i % good.size], 100 * i))
+  heard.push(wren(recorder_at("poor", 10.0, clock_error_ms: 86_400_000), 0))
+  expect merge(heard, usual).size == 200_000
 }

@@ -3,7 +3,7 @@
 part of chorus
 
 spec fn is_in_order(a: Detection, b: Detection) -> Bool {
-  a.species < b.species or (a.species == b.species and a.earliest_ms() <= b.earliest_ms())
+  a.species < b.species or (a.species == b.species and a.latest_ms() <= b.latest_ms())
 }
 
 spec fn is_in_sweep_order(detections: [Detection]) -> Bool {
@@ -84,6 +84,12 @@ spec fn is_in_species_order(calls: [MergedDetection]) -> Bool {
     every i in 0..j {
       calls[i].detections[0].species <= later.detections[0].species
     }
+  }
+}
+
+spec fn is_in_starting_order(calls: [MergedDetection]) -> Bool {
+  every j, later in calls {
+    every i in 0..j { is_in_order(calls[i].detections[0], later.detections[0]) }
   }
 }
 
