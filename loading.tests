@@ -248,6 +248,32 @@ test "a caller can't make a blank name either" {
   expect Name.of(each("", " ", "\t\n", "\u{a0}", "\u{feff}")) is none
 }
 
+test "a species with an invisible character is refused, even below the floor" {
+  species = each("WREN\u{a0}", "\u{0}\u{0}\u{0}\u{0}WREN", "\u{feff}WREN")
+  Fs.write_file("survey/b.csv", "{detections_header}{species},1000,0.2\n")
+  expect refusal() == "b.csv: species: has an invisible character, on line 2"
+}
+
+test "a site with an invisible character is refused" {
+  site = each("Oak\u{a0}Wood", "\"Oak\tWood\"")
+  Fs.write_file("survey/recorders.csv", "{recorders_header}a,ash,0,0,0\nb,{site},1,1,0\n")
+  expect refusal() == "recorders.csv: site: has an invisible character, on line 3"
+}
+
+test "a site may have a space, an accent or a non-joiner" {
+  site = each("Oak Wood", "Forêt d'Écouves", "\u{647}\u{200c}\u{647}")
+  Fs.write_file("survey/recorders.csv", "{recorders_header}a,ash,0,0,0\nb,{site},1,1,0\n")
+  expect loaded().recorders[1].site == site
+}
+
+test "invisible characters that aren't in a name are ignored" {
+  Fs.write_file(
+    "survey/b.csv",
+    "\u{feff}species,time_ms,confidence,notes\n\tWREN,1000,1,so\u{a0}loud",
+  )
+  expect rows_loaded() == all_rows
+}
+
 test "a file with no header isn't taken for a silent recorder" {
   Fs.write_file("survey/b.csv", each("", "WREN,1000,1\n"))
   expect loaded() fails SurveyError { file: "b.csv", problem: :bad_cell(_) }
