@@ -49,6 +49,11 @@ pub fn tally(detections: [Detection], settings: Settings) -> Tally {
   claim result.counts.keys().strictly_sorted((a, b) => a < b)
   claim every _, calls in result.counts { calls >= 1 }
 
+  // An invisible character never splits a count.
+  claim every key in result.counts.keys() {
+    not has_invisible_char(key.0) and not has_invisible_char(key.1)
+  }
+
   // However calls are grouped, the total is never more than adding up the files would give, and a
   // species that was clearly heard is never missing from the counts.
   claim result.counts.values().sum()

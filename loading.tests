@@ -260,6 +260,41 @@ test "a site with an invisible character is refused" {
   expect refusal() == "recorders.csv: site: has an invisible character, on line 3"
 }
 
+// The characters that a name can't have, by their first and last code points.
+const invisible_ranges: List<(u32, u32)> = [
+  (0x0000, 0x001f),
+  (0x007f, 0x00a0),
+  (0x00ad, 0x00ad),
+  (0x1680, 0x1680),
+  (0x2000, 0x200b),
+  (0x2028, 0x2029),
+  (0x202f, 0x202f),
+  (0x205f, 0x2060),
+  (0x3000, 0x3000),
+  (0xfeff, 0xfeff),
+]
+
+test "a caller can make a name with any character but the invisible ones" {
+  for code in u32(0)..=0x10_ffff {
+    c = Char.of(code) else continue
+    is_refused = invisible_ranges.any(((first, last)) => first <= code <= last)
+    for name in ["{c}ab", "é{c}b", "ab{c}"] { expect (Name.of(name) is none) == is_refused }
+  }
+}
+
+test "no name in any file can have an invisible character" {
+  (first, last) = invisible_ranges[each(0..invisible_ranges.size)]
+  c = Char.of(each(first..=last)) else panic("none is a surrogate")
+  (file, text, column) = each(
+    ("b.csv", "{detections_header}\"W{c}REN\",1,1\n", "species"),
+    ("recorders.csv", "{recorders_header}a,\"a{c}sh\",0,0,0\n", "site"),
+    ("recorders.csv", "{recorders_header}\"a{c}1\",ash,0,0,0\n", "recorder"),
+  )
+
+  Fs.write_file("survey/{file}", text)
+  expect refusal() == "{file}: {column}: has an invisible character, on line 2"
+}
+
 test "a site may have a space, an accent or a non-joiner" {
   site = each("Oak Wood", "Forêt d'Écouves", "\u{647}\u{200c}\u{647}")
   Fs.write_file("survey/recorders.csv", "{recorders_header}a,ash,0,0,0\nb,{site},1,1,0\n")
