@@ -52,7 +52,14 @@ Each recorder has one file that's named after it, such as r1.csv, so it can't be
     ROBIN,12040,0.94
     WREN,15310,0.71
 
-Files are UTF-8. Rows and columns can be in any order, and extra columns and spaces around a cell are ignored, but no heading may be repeated. Names and species codes are compared exactly, so `Wren` isn't `WREN`. Subfolders aren't searched. Anything whose name starts with a dot or doesn't end in .csv (in either case) is left alone, and the rest is taken for a recorder's file, so a subfolder named old.csv is refused.
+Files are UTF-8. Rows and columns can be in any order, but no heading may be repeated. Extra columns are ignored, as are spaces and tabs around a cell and a byte order mark that starts a file. Names and species codes are compared exactly, so `Wren` isn't `WREN`. Subfolders aren't searched. Anything whose name starts with a dot or doesn't end in .csv (in either case) is left alone, and the rest is taken for a recorder's file, so a subfolder named old.csv is refused.
+
+A species, site or recorder name is refused if it has an invisible character anywhere in it, even in a row that's below the floor. Those are:
+- the control characters, U+0000 to U+001F and U+007F to U+009F
+- the spaces and separators other than the ordinary space, which are U+00A0, U+1680, U+2000 to U+200A, U+2028, U+2029, U+202F, U+205F and U+3000
+- U+00AD, U+200B, U+2060 and U+FEFF
+
+Any other character is accepted, so letters that merely look alike, such as a Latin and a Cyrillic E, are still different.
 
 `load` fails with a `SurveyError` that names the file if a row is bad, a recorder is listed twice, or the .csv files don't match the recorders one for one. It fails with an `io.Error` if a file can't be read, or is a link that leads out of the folder.
 
@@ -87,6 +94,7 @@ For any detections and settings given to `tally`:
 - Each count is the number of merged detections of that species at that site, and a call's site is that of its most confident detection, with ties broken as NOTES.md says.
 - The counts add up to the number of merged detections, which is never more than the number of detections kept. Every species with a detection that was kept has a count.
 - The calls are in order of time and then of species. The counts are in order of site and then of species, and none is 0.
+- No site or species in the counts has an invisible character.
 - The distance that those rules use is within 0.501 mm of the straight line between the two positions, worked out in floats, for recorders up to 10,000 km apart. Any that are further apart than that from east to west, or from north to south, are never taken to be nearer than 10,000 km, less a millimetre.
 
 For any folder given to `load`:
@@ -98,6 +106,7 @@ Those proofs start from the rows that Stet's CSV library finds in a file's text,
 
 ## What's only tested
 - Turning a file's text into rows. Generated surveys are accepted and load back as they were written, and bad rows are refused. A damaged file is refused, or has a detection for each line that it still has.
+- That the characters which count as invisible are just those listed above. Every character is tried.
 - The order of the files in a survey, and which error `load` gives.
 - That a distance, and so a match, is the same both ways round.
 - That a distance of whole millimetres comes out exact.
@@ -106,4 +115,4 @@ Those proofs start from the rows that Stet's CSV library finds in a file's text,
 - That the order of the input makes no difference, and how a tie is broken between two recorders that share a name.
 
 ## What's checked as it runs
-Names can't be blank, positions have to be finite and confidences have to be from 0 to 1. Clock errors and the hearing range can't be negative, and the speed of sound has to be above 0. `load` fails on a file that breaks one of those rules, and your own code panics if it builds such a value.
+Names can't be blank or have an invisible character, positions have to be finite and confidences have to be from 0 to 1. Clock errors and the hearing range can't be negative, and the speed of sound has to be above 0. `load` fails on a file that breaks one of those rules, and your own code panics if it builds such a value.

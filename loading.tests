@@ -245,7 +245,7 @@ test "a bad recorder is refused, with its line and column" {
 }
 
 test "a caller can't make a blank name either" {
-  expect Name.of(each("", " ", "\t\n", "\u{a0}", "\u{feff}")) is none
+  expect Name.of(each("", " ", "\t\n", "\u{a0}", "\u{feff}", " \u{200c}")) is none
 }
 
 test "a species with an invisible character is refused, even below the floor" {

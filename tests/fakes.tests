@@ -49,6 +49,7 @@ test "a fake recorder's name may be spaced or quoted, as in a real file"
 }
 
 test "a fake survey can have a bad row"
-    with Fs, Disk, FileInfo, FileControl = own_disk(each("\"n,fen,0,0,0", ",fen,0,0,0")) {
+    with Fs, Disk, FileInfo, FileControl =
+      own_disk(each("\"n,fen,0,0,0", ",fen,0,0,0", "n\u{0},fen,0,0,0")) {
   expect counts_in("mine") fails chorus.SurveyError { file: "recorders.csv", .. }
 }
