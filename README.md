@@ -52,7 +52,7 @@ Each recorder has one file that's named after it, such as r1.csv, so it can't be
     ROBIN,12040,0.94
     WREN,15310,0.71
 
-Files are UTF-8. Rows and columns can be in any order, but no heading may be repeated. Extra columns are ignored, as are spaces and tabs around a cell and a byte order mark that starts a file. Names and species codes are compared exactly, so `Wren` isn't `WREN`. Subfolders aren't searched. Anything whose name starts with a dot or doesn't end in .csv (in either case) is left alone, and the rest is taken for a recorder's file, so a subfolder named old.csv is refused.
+Files are UTF-8. Rows and columns can be in any order, but no heading may be repeated. Extra columns are ignored, as are spaces and tabs around a cell and a byte order mark that starts a file. A file needn't end with a line break, so a copy that was cut short may go unnoticed: its last rows may be missing, or 0.94 may be read as 0.9. Names and species codes are compared exactly, so `Wren` isn't `WREN`. Subfolders aren't searched. Anything whose name starts with a dot or doesn't end in .csv (in either case) is left alone, and the rest is taken for a recorder's file, so a subfolder named old.csv is refused.
 
 A species, site or recorder name is refused if it has an invisible character anywhere in it, even in a row that's below the floor. Those are:
 - the control characters, U+0000 to U+001F and U+007F to U+009F
