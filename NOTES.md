@@ -11,7 +11,11 @@ None.
 5. Each merged detection counts once, under its species, at one site that heard it.
 6. Only files inside the given survey folder are read, and nothing is written.
 7. A survey is loaded whole or not at all. A file or a row that can't be used is an error, and never a lower count.
-8. No name in a survey or a tally has one of the invisible characters that README.md lists.
+8. No name in a survey, a tally or a census has one of the invisible characters that README.md lists.
+9. Every call belongs to exactly one bird, counted or doubtful. Each counted bird counts once, at a site that has one of its calls.
+10. A bird has one species, and no two of its calls are rivals. Two calls of one species are rivals if their posts are further apart than the territory width, or if one recorder heard them less than the song gap apart. A call's post is the recorder that gives it its site.
+11. Two birds of one species are left apart only if a call of one is a rival of a call of the other.
+12. Counting birds leaves the tally as it was.
 
 ## Other rules
 - A clock error is a bound, and no time is ever shifted. So a known offset has to be taken out of the files first.
@@ -22,3 +26,4 @@ None.
 - Two identical rows in one file are two calls.
 - A name is blank if it has only ordinary spaces, U+200C and U+200D. One that has only an invisible character, such as a no-break space, is refused for having that.
 - A file of zero bytes is refused, since it may be a copy that failed.
+- If a caller gives two recorders one name, they're one clock for the song gap, and one name among a bird's posts. The territory width is still measured from where each of them stands.
