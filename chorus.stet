@@ -10,4 +10,6 @@ import csv
 import grants
 import io
 
-part detections, matching, merging, counting, loading, proofs/distance, proofs/merging
+part detections, matching, merging, counting, loading
+part rivalry, grouping, census
+part proofs/distance, proofs/merging

@@ -28,10 +28,10 @@ fn described(calls: [MergedDetection]) -> List<Text> {
 
 // A generated survey is small and crowded, so that its detections often compete for a call.
 type Station = a | b | c | d | e
-type Bird = wren | robin
+type Species = wren | robin
 type Tick = Int where 0 <= it <= 40
 type Quarters = Int where 0 <= it <= 4
-type Row { station: Station, bird: Bird, tick: Tick, quarters: Quarters }
+type Row { station: Station, bird: Species, tick: Tick, quarters: Quarters }
 
 table recorder_of(station: Station) -> Frozen<Recorder> {
   :a => recorder_at("a", 0.0, 0.0, 0, "east")
@@ -61,7 +61,7 @@ type Steps = Int where 0 <= it <= 3
 type Ticks = Int where 0 <= it <= 12
 type Nudge = Int where -1 <= it <= 1
 type Placing { x: Steps, y: Steps, nudge_mm: Nudge, clock_error: Ticks, site: Site }
-type Hearing { post: Post, bird: Bird, time: Ticks, nudge_ms: Nudge, quarters: Quarters }
+type Hearing { post: Post, bird: Species, time: Ticks, nudge_ms: Nudge, quarters: Quarters }
 
 type Layout {
   step_mm: StepMm,
@@ -144,4 +144,32 @@ fn plainly_merged_in_order(in_order: [Detection], settings: Settings) -> List<Me
   calls.sorted_by(
     call => (call.detections.map(d => d.time_ms).min() else 0, copy call.detections[0].species)
   )
+}
+
+const usual_birds = BirdSettings { territory_width_m: 100, song_gap_ms: 2000, least_calls: 2 }
+const every_bird = BirdSettings { ..usual_birds, least_calls: 1 }
+
+fn in_oak(name: Name, x: F64, clock_error_ms: ClockErrorMs = 10) -> Frozen<Recorder> {
+  recorder_at(name, x, 0.0, clock_error_ms, "oak")
+}
+
+fn in_ash(name: Name, x: F64) -> Frozen<Recorder> { recorder_at(name, x, 0.0, 10, "ash") }
+
+fn wrens(
+  recorder: Frozen<Recorder>,
+  times_ms: [Int],
+  confidence: Confidence = 0.9,
+) -> List<Detection> {
+  times_ms.map(time_ms => wren(recorder, time_ms, confidence))
+}
+
+fn Detection.as_species(self, species: Name) -> Detection { Detection { ..self, species } }
+
+fn census_of(heard: [Detection], settings: BirdSettings = usual_birds) -> Census {
+  census(tally(heard, usual), settings)
+}
+
+// Describes each bird by the times of its calls, as in "1000 11000".
+fn call_times(birds: [Bird]) -> List<Text> {
+  birds.map(bird => bird.calls.map(call => "{call.time_ms()}").join(" "))
 }

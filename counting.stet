@@ -97,9 +97,14 @@ pub fn MergedDetection.site(self) -> Str {
     }
   }
 
+  @post().site
+}
+
+// Returns the recorder that gives the call its site.
+fn MergedDetection.post(self) -> read Recorder {
   best = @detections.min_by(d => (-d.confidence, d.time_ms, d.recorder.name[..]))
     else panic("a call has a detection")
-  best.recorder.site
+  best.recorder
 }
 
 fn count_calls(calls: [MergedDetection]) -> Map<(Text, Text), Int> {

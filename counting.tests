@@ -39,7 +39,7 @@ test "a call that two sites heard counts at just one" {
 // However the detections are grouped, these bounds follow from what the recorders heard.
 test "a species' total is between its busiest recorder's and the plain sum" (rows: List<Row>) {
   tallied = tally(detections_of(rows), usual)
-  for bird in Bird.all {
+  for bird in Species.all {
     kept = rows.filter(row => row.bird == bird and row.quarters >= 2)
     total = ["east", "west", "north"].sum(site => tallied.count(site, bird.name))
     expect total <= kept.size

@@ -1,0 +1,64 @@
+test "a bird's posts are at most the territory width apart" {
+  heard = wrens(in_oak("b", 100.0), [1000, 31_000])
+    + wrens(in_oak("a", 0.0), [11_000])
+    + wrens(in_ash("c", 200.0), [21_000, 41_000])
+
+  exact = census_of(heard)
+  expect call_times(exact.counted) == ["1000 11000 31000", "21000 41000"]
+  expect exact.doubtful.is_empty()
+
+  narrow = census_of(heard, BirdSettings { ..usual_birds, territory_width_m: 99.999 })
+  expect call_times(narrow.counted) == ["1000 31000", "21000 41000"]
+  expect call_times(narrow.doubtful) == ["11000"]
+
+  wide = census_of(heard, BirdSettings { ..usual_birds, territory_width_m: 200 })
+  expect call_times(wide.counted) == ["1000 11000 21000 31000 41000"] and wide.doubtful.is_empty()
+}
+
+test "posts exactly the width apart aren't further, wherever the origin is" {
+  (west, east) = each((28.3, 128.3), (-50.0, 50.0), (524_200.3, 524_300.3))
+  first = wren(in_oak("a", west), 0)
+  expect census_of([first, wren(in_oak("b", east), 9000)], every_bird).counted.size == 1
+  expect census_of([first, wren(in_oak("b", east + 0.001), 9000)], every_bird).counted.size == 2
+}
+
+test "calls less than the song gap apart are two birds, whatever the clock's error" {
+  heard = wrens(in_oak("a", 0.0, 60_000), [1000, 2999, 11_000, 12_000, 13_000])
+  expect call_times(census_of(heard).counted) == ["1000 11000 13000", "2999 12000"]
+  expect call_times(census_of(heard, BirdSettings { ..usual_birds, song_gap_ms: 0 }).counted)
+    == ["1000 2999 11000 12000 13000"]
+}
+
+test "a recorder that's neither call's post can part them, unless its detection was set aside" {
+  b = in_oak("b", 50.0)
+  heard = [wren(in_oak("a", 0.0), 1000), wren(in_oak("c", 100.0), 2000), wren(b, 1100, 0.6)]
+  expect call_times(census_of(heard + [wren(b, 2100, 0.6)], every_bird).counted) == ["1000", "2000"]
+  expect call_times(census_of(heard + [wren(b, 2100, 0.4)], every_bird).counted) == ["1000 2000"]
+}
+
+test "the song gap goes by each recorder's own times, and not by the calls'" {
+  p = in_oak("p", 30.0, 60_000)
+  heard = wrens(in_oak("a", 0.0), [1000, 5000]) + [wren(p, 4900, 0.6)]
+  expect call_times(census_of(heard + [wren(p, 5500, 0.6)], every_bird).counted) == ["1000", "5000"]
+  expect call_times(census_of(heard + [wren(p, 6900, 0.6)], every_bird).counted) == ["1000 5000"]
+}
+
+test "two recorders that share a name are one clock, but each has its own position" {
+  first = wren(in_oak("a", 0.0), 0)
+  (x, time_ms, birds) = each((50.0, 1999, 2), (50.0, 2000, 1), (101.0, 2000, 2))
+  expect census_of([first, wren(in_oak("a", x), time_ms)], every_bird).counted.size == birds
+}
+
+test "extreme times, places and settings don't overflow" {
+  (least, most) = (Int.min_value(), Int.max_value())
+  heard = wrens(in_oak("a", 0.0), [least, least, -1, most - 1, most])
+  (song_gap_ms, sizes) = each((0, "5"), (1, "4 1"), (2, "3 2"), (most, "3 2"))
+  birds = census_of(heard, BirdSettings { ..every_bird, song_gap_ms }).counted
+  expect birds.map(bird => "{bird.calls.size}").join(" ") == sizes
+
+  widest = BirdSettings { ..every_bird, territory_width_m: Metres.units(most) }
+  far = in_oak("far", each(1e17, F64.max_value()))
+  expect call_times(
+    census_of([wren(in_oak("a", 0.0), 0)] + wrens(far, [5000, 9000]), widest).counted
+  ) == ["0", "5000 9000"]
+}
