@@ -1,4 +1,4 @@
-// Groups a tally's calls into birds, and keeps the doubtful ones apart.
+// Groups a tally's calls into birds, and counts those that aren't doubtful.
 
 part of chorus
 
@@ -7,6 +7,9 @@ pub type Census {
   pub readonly counted: List<Bird>,
   // The others, oldest first.
   pub readonly doubtful: List<Bird>,
+  // The number of counted birds for each (site, species) that has any, in order of site and then
+  // species.
+  pub readonly counts: Map<(Text, Text), Int>,
 }
 
 // Estimates which birds made the calls. A species that's in `by_species` has the settings given
@@ -26,5 +29,11 @@ pub fn census(
     }
   }
 
-  Census { counted, doubtful }
+  counts = count_in_order(counted.map(bird => (copy bird.site(), copy bird.species())))
+  Census { counted, doubtful, counts }
+}
+
+// Returns the number of counted birds of a species at a site, which is 0 if there are none.
+pub fn Census.count(self, site: Str, species: Str) -> Int {
+  @counts.get((copy site, copy species)) else 0
 }

@@ -1,15 +1,34 @@
 fn species_of(birds: [Bird]) -> List<Text> { birds.map(bird => copy bird.species()) }
 
+fn Census.described(self) -> List<Text> {
+  @counts.map(((site, species), birds) => "{site} {species} {birds}")
+}
+
+test "a bird counts at the site with the most of its calls, or else at the first by name" {
+  (a, b) = (in_oak("a", 0.0), in_ash("b", 60.0))
+  later = [wren(a, 11_000), wren(b, 11_100, 0.6), wren(a, 21_000, 0.6), wren(b, 21_100)]
+  most = census_of([wren(a, 1000), wren(b, 1100, 0.6)] + later)
+  expect call_times(most.counted) == ["1000 11000 21000"] and most.doubtful.is_empty()
+  expect most.counted[0].posts() == ["a", "b"] and most.counted[0].site() == "oak"
+  expect most.count("oak", "WREN") == 1 and most.count("ash", "WREN") == 0
+  expect most.described() == ["oak WREN 1"]
+
+  tied = census_of(later)
+  expect tied.count("ash", "WREN") == 1 and tied.count("oak", "WREN") == 0
+}
+
 test "a species can have a territory width of its own" {
   (a, b, c) = (in_oak("a", 0.0), in_oak("b", 80.0), in_oak("c", 160.0))
   cuckoos = [wren(a, 1000, 0.9), wren(b, 1200, 0.8), wren(c, 1430, 0.6)]
   heard = cuckoos.map(d => d.as_species("CUCKOO")) + [wren(a, 50_000), wren(c, 60_000)]
   tallied = tally(heard, usual)
   expect species_of(census(tallied, every_bird).counted) == ["CUCKOO", "CUCKOO", "WREN", "WREN"]
+  expect census(tallied, every_bird).described() == ["oak CUCKOO 2", "oak WREN 2"]
 
   wide = BirdSettings { ..every_bird, territory_width_m: 500 }
   birds = census(tallied, every_bird, Map.of_pairs([("CUCKOO", wide)]))
   expect species_of(birds.counted) == ["CUCKOO", "WREN", "WREN"]
+  expect birds.described() == ["oak CUCKOO 1", "oak WREN 2"]
 }
 
 test "a bird with too few calls for its species is doubtful" {
@@ -17,9 +36,11 @@ test "a bird with too few calls for its species is doubtful" {
   tallied = tally(wrens(a, [1000, 11_000]) + [wren(a, 1500).as_species("ROBIN")], usual)
   strict = census(tallied, usual_birds)
   expect species_of(strict.counted) == ["WREN"] and species_of(strict.doubtful) == ["ROBIN"]
+  expect strict.described() == ["oak WREN 1"] and strict.count("oak", "ROBIN") == 0
 
   lenient = census(tallied, usual_birds, Map.of_pairs([("ROBIN", every_bird), ("OWL", every_bird)]))
   expect species_of(lenient.counted) == ["WREN", "ROBIN"] and lenient.doubtful.is_empty()
+  expect lenient.described() == ["oak ROBIN 1", "oak WREN 1"]
 }
 
 test "a species' code has to match exactly for its own settings to apply" {
@@ -27,13 +48,103 @@ test "a species' code has to match exactly for its own settings to apply" {
   expect census(tallied, usual_birds, Map.of_pairs([("Wren", every_bird)])).counted.is_empty()
 }
 
-test "a tally with no calls has no birds" {
+test "a tally with no calls has no birds and no counts" {
   birds = census_of([wren(in_oak("a", 0.0), 0, 0.1)], every_bird)
-  expect birds.counted.is_empty() and birds.doubtful.is_empty()
+  expect birds.counted.is_empty() and birds.doubtful.is_empty() and birds.counts.is_empty()
+  expect birds.count("oak", "WREN") == 0
 }
 
 test "a setting has to be within its limits" {
   expect TerritoryWidth.of(-1) is none and TerritoryWidth.of(-0.001) is none
   expect SongGapMs.of(-1) is none and LeastCalls.of(0) is none
   expect TerritoryWidth.of(0) is not none and SongGapMs.of(0) == 0 and LeastCalls.of(1) == 1
+}
+
+// The rule for rivals as README.md words it, for recorders at whole millimetres. It shares nothing
+// with the package's code.
+fn plainly_rivals(a: MergedDetection, b: MergedDetection, settings: BirdSettings) -> Bool {
+  Metres.units(plain_distance_mm(plain_post(a), plain_post(b))) > settings.territory_width_m
+    or a.detections.any(first => b.detections.any(second => {
+      first.recorder.name == second.recorder.name
+        and (first.time_ms - second.time_ms).abs() < settings.song_gap_ms
+    }))
+}
+
+data PlainBird { species: Text, calls: List<MergedDetection>, posts: List<Name>, site: Text }
+
+fn Bird.plain(self) -> PlainBird {
+  PlainBird { species: @species(), calls: @calls, posts: @posts(), site: @site() }
+}
+
+// Tries each call against every call so far.
+fn plain_birds(calls: [MergedDetection], settings_of: fn(Str) -> BirdSettings) -> List<PlainBird> {
+  var birds = List<List<MergedDetection>>()
+  for next in calls {
+    species = next.detections[0].species
+    match birds.find_where(bird => bird.all(call => {
+      call.detections[0].species == species and not plainly_rivals(call, next, settings_of(species))
+    })) {
+      some(at) => birds[at].push(next)
+      none => birds.push([next])
+    }
+  }
+
+  birds.map(bird => {
+    posts = bird.map(call => plain_post(call))
+    var sites = posts.map(post => post.site).sorted()
+    sites.sort_by(site => -posts.count(post => post.site == site))
+    PlainBird {
+      species: bird[0].detections[0].species,
+      calls: bird,
+      posts: Set.of(posts.map(post => post.name)).keys().sorted(),
+      site: sites[0],
+    }
+  })
+}
+
+// Bird settings on a layout's own scale, so that many pairs of calls are at the edge of one.
+type Habits { width: Steps, gap: Ticks, nudge_ms: Nudge, spare_calls: Steps }
+
+fn Layout.bird_settings(self, habits: Habits) -> BirdSettings {
+  BirdSettings {
+    territory_width_m: Metres.units(habits.width * @step_mm),
+    song_gap_ms: max(@ms_of(habits.gap) + habits.nudge_ms, 0),
+    least_calls: 1 + habits.spare_calls,
+  }
+}
+
+fn expect_plain_census(tallied: Tally, for_wrens: BirdSettings, for_robins: BirdSettings) {
+  birds =
+    plain_birds(tallied.merged, species => if species == "robin" { for_robins } else { for_wrens })
+  var counted = List<PlainBird>(), doubtful = List<PlainBird>()
+  for bird in birds {
+    least = if bird.species == "robin" { for_robins.least_calls } else { for_wrens.least_calls }
+    if bird.calls.size < least { doubtful.push(bird) } else { counted.push(bird) }
+  }
+
+  var counts = List<Text>()
+  for site in ["east", "north", "west"] {
+    for species in ["robin", "wren"] {
+      count = counted.count(bird => bird.site == site and bird.species == species)
+      if count > 0 { counts.push("{site} {species} {count}") }
+    }
+  }
+
+  actual = census(tallied, for_wrens, Map.of_pairs([("robin", for_robins)]))
+  expect actual.counted.map(bird => bird.plain()) == counted
+  expect actual.doubtful.map(bird => bird.plain()) == doubtful
+  expect actual.described() == counts
+}
+
+test "a census agrees with a plain version, in any layout" (
+  layout: Layout,
+  wren_habits: Habits,
+  robin_habits: Habits,
+) {
+  tallied = tally(layout.detections(), layout.settings())
+  expect_plain_census(
+    tallied,
+    layout.bird_settings(wren_habits),
+    layout.bird_settings(robin_habits),
+  )
 }

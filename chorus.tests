@@ -107,15 +107,19 @@ fn Layout.ms_of(self, ticks: Ticks) -> Int { ticks * @step_mm / (2 * @speed_of_s
 // The rule as SPEC.md words it, for recorders at whole millimetres. It's exact, and shares nothing
 // with the package's code.
 fn plainly_match(a: Detection, b: Detection, settings: Settings) -> Bool {
-  dx = whole_mm(a.recorder.position.x) - whole_mm(b.recorder.position.x)
-  dy = whole_mm(a.recorder.position.y) - whole_mm(b.recorder.position.y)
-  nearest_mm = ((4 * (dx * dx + dy * dy)).isqrt() + 1) / 2
+  nearest_mm = plain_distance_mm(a.recorder, b.recorder)
   travel_us = nearest_mm * 1000 / settings.speed_of_sound
   tolerance_us = (a.recorder.clock_error_ms + b.recorder.clock_error_ms) * 1000
   a.species == b.species
     and a.recorder.name != b.recorder.name
     and Metres.units(nearest_mm) <= settings.hearing_range_m
     and (a.time_ms - b.time_ms).abs() * 1000 <= travel_us + tolerance_us
+}
+
+fn plain_distance_mm(a: Recorder, b: Recorder) -> Int {
+  dx = whole_mm(a.position.x) - whole_mm(b.position.x)
+  dy = whole_mm(a.position.y) - whole_mm(b.position.y)
+  ((4 * (dx * dx + dy * dy)).isqrt() + 1) / 2
 }
 
 fn whole_mm(metres: F64) -> Int {
@@ -144,6 +148,15 @@ fn plainly_merged_in_order(in_order: [Detection], settings: Settings) -> List<Me
   calls.sorted_by(
     call => (call.detections.map(d => d.time_ms).min() else 0, copy call.detections[0].species)
   )
+}
+
+// The recorder of the most confident detection, and of those the earliest, and of those the first
+// by name.
+fn plain_post(call: MergedDetection) -> Frozen<Recorder> {
+  var ranked = call.detections.sorted_by(d => d.recorder.name[..])
+  ranked.sort_by(d => d.time_ms)
+  ranked.sort_by(d => 1.0 - d.confidence)
+  ranked[0].recorder
 }
 
 const usual_birds = BirdSettings { territory_width_m: 100, song_gap_ms: 2000, least_calls: 2 }

@@ -120,7 +120,7 @@ fn count_calls(calls: [MergedDetection]) -> Map<(Text, Text), Int> {
     not has_invisible_char(key.0) and not has_invisible_char(key.1)
   }
 
-  var keys: List<(Text, Text)> = calls.map(call => (copy call.site(), copy call.species()))
+  keys: List<(Text, Text)> = calls.map(call => (copy call.site(), copy call.species()))
   prove every key: (Text, Text) {
     keys.count(k => k == key)
       == calls.count(call => call.site() == key.0 and call.species() == key.1)
@@ -133,6 +133,17 @@ fn count_calls(calls: [MergedDetection]) -> Map<(Text, Text), Int> {
   prove every key in keys {
     not has_invisible_char(key.0) and not has_invisible_char(key.1)
   }
+
+  count_in_order(keys)
+}
+
+// Returns how often each (site, species) occurs, in order of site and then of species.
+fn count_in_order(take keys: List<(Text, Text)>) -> Map<(Text, Text), Int> {
+  claim every key: (Text, Text) { (result.get(key) else 0) == (old keys).count(k => k == key) }
+  claim result.values().sum() == old keys.size
+  claim result.keys().strictly_sorted((a, b) => a < b)
+  claim every _, count in result { count >= 1 }
+  claim every key in result.keys() { (old keys).has(key) }
 
   keys.sort()
   var counts = Map<(Text, Text), Int>()

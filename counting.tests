@@ -47,14 +47,6 @@ test "a species' total is between its busiest recorder's and the plain sum" (row
   }
 }
 
-// The most confident detection, and of those the earliest, and of those the first by name.
-fn plain_site(call: MergedDetection) -> Text {
-  var ranked = call.detections.sorted_by(d => d.recorder.name[..])
-  ranked.sort_by(d => d.time_ms)
-  ranked.sort_by(d => 1.0 - d.confidence)
-  ranked[0].recorder.site
-}
-
 test "a tally agrees with a plain version, in any layout" (layout: Layout) {
   (heard, settings) = (layout.detections(), layout.settings())
   var kept = List<Detection>(), set_aside = List<Detection>()
@@ -67,7 +59,7 @@ test "a tally agrees with a plain version, in any layout" (layout: Layout) {
   for site in ["east", "north", "west"] {
     for species in ["robin", "wren"] {
       count =
-        calls.count(call => plain_site(call) == site and call.detections[0].species == species)
+        calls.count(call => plain_post(call).site == site and call.detections[0].species == species)
       if count > 0 { counts.push((site, species, count)) }
     }
   }

@@ -11,6 +11,24 @@ pub type Bird {
 
 pub fn Bird.species(self) -> Str { @calls[0].species() }
 
+// Returns the names of its calls' posts, each once and in order of name.
+pub fn Bird.posts(self) -> List<Name> {
+  var names = @calls.map(call => call.post().name)
+  names.sort()
+  names.dedup()
+  names
+}
+
+// Returns the site that has the most of its calls. A tie goes to the one whose name sorts first.
+pub fn Bird.site(self) -> Str {
+  var calls_at = Map<Text, Int>()
+  for call in @calls { calls_at.increment(call.site()) }
+  best = @calls.min_by(
+    call => (-(calls_at.get(call.site()) else panic("it was counted")), call.site())
+  ) else panic("a bird has a call")
+  best.site()
+}
+
 // Returns the birds, oldest first.
 fn group(
   calls: [MergedDetection],

@@ -5,7 +5,7 @@ test "a bird's posts are at most the territory width apart" {
 
   exact = census_of(heard)
   expect call_times(exact.counted) == ["1000 11000 31000", "21000 41000"]
-  expect exact.doubtful.is_empty()
+  expect exact.counted.map(bird => copy bird.site()) == ["oak", "ash"] and exact.doubtful.is_empty()
 
   narrow = census_of(heard, BirdSettings { ..usual_birds, territory_width_m: 99.999 })
   expect call_times(narrow.counted) == ["1000 31000", "21000 41000"]
@@ -13,6 +13,7 @@ test "a bird's posts are at most the territory width apart" {
 
   wide = census_of(heard, BirdSettings { ..usual_birds, territory_width_m: 200 })
   expect call_times(wide.counted) == ["1000 11000 21000 31000 41000"] and wide.doubtful.is_empty()
+  expect wide.counted[0].site() == "oak" and wide.counted[0].posts() == ["a", "b", "c"]
 }
 
 test "posts exactly the width apart aren't further, wherever the origin is" {
@@ -32,8 +33,12 @@ test "calls less than the song gap apart are two birds, whatever the clock's err
 test "a recorder that's neither call's post can part them, unless its detection was set aside" {
   b = in_oak("b", 50.0)
   heard = [wren(in_oak("a", 0.0), 1000), wren(in_oak("c", 100.0), 2000), wren(b, 1100, 0.6)]
-  expect call_times(census_of(heard + [wren(b, 2100, 0.6)], every_bird).counted) == ["1000", "2000"]
-  expect call_times(census_of(heard + [wren(b, 2100, 0.4)], every_bird).counted) == ["1000 2000"]
+  parted = census_of(heard + [wren(b, 2100, 0.6)], every_bird).counted
+  expect call_times(parted) == ["1000", "2000"]
+    and parted.map(bird => bird.posts()) == [["a"], ["c"]]
+
+  joined = census_of(heard + [wren(b, 2100, 0.4)], every_bird).counted
+  expect call_times(joined) == ["1000 2000"] and joined[0].posts() == ["a", "c"]
 }
 
 test "the song gap goes by each recorder's own times, and not by the calls'" {
@@ -46,7 +51,8 @@ test "the song gap goes by each recorder's own times, and not by the calls'" {
 test "two recorders that share a name are one clock, but each has its own position" {
   first = wren(in_oak("a", 0.0), 0)
   (x, time_ms, birds) = each((50.0, 1999, 2), (50.0, 2000, 1), (101.0, 2000, 2))
-  expect census_of([first, wren(in_oak("a", x), time_ms)], every_bird).counted.size == birds
+  counted = census_of([first, wren(in_oak("a", x), time_ms)], every_bird).counted
+  expect counted.size == birds and counted.all(bird => bird.posts() == ["a"])
 }
 
 test "extreme times, places and settings don't overflow" {
