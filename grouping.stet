@@ -7,6 +7,8 @@ pub type Bird {
   pub readonly calls: List<MergedDetection>,
   // The position of its first call in the tally.
   started_at: Size,
+  // Where its posts stand, each once.
+  territory: List<Position>,
 } where calls.size > 0
 
 pub fn Bird.species(self) -> Str { @calls[0].species() }
@@ -51,21 +53,64 @@ fn group(
   birds
 }
 
-// The birds of one species, oldest first.
-type Flock { settings: BirdSettings, birds: List<Bird> = [] }
+type Flock {
+  settings: BirdSettings,
+  // The birds of one species, oldest first.
+  birds: List<Bird> = [],
+  // The time of each of their detections, by bird, recorder and slot.
+  times_ms: Map<(Size, Text, i128), Int> = Map(),
+}
 
 fn Flock.add(edit self, call: MergedDetection, place_in_tally: Size) {
-  match @birds.find_where(bird => not bird.has_rival(call, @settings)) {
-    some(at) => @birds[at].calls.push(call)
-    none => @birds.push(Bird { calls: [call], started_at: place_in_tally })
+  post = call.post().position
+  at = @oldest_without_rival(call)
+  if at == @birds.size {
+    @birds.push(Bird { calls: [call], started_at: place_in_tally, territory: [post] })
+  } else {
+    @birds[at].calls.push(call)
+    @birds[at].territory.push_unique(post)
+  }
+
+  if @settings.song_gap_ms == 0 { return }
+  for heard in call.detections {
+    @times_ms[(at, heard.recorder.name, slot_of(heard.time_ms, @settings))] = heard.time_ms
   }
 }
 
-fn Bird.has_rival(self, next: MergedDetection, settings: BirdSettings) -> Bool {
-  @calls.any(call => {
-    are_too_far_apart(call.post().position, next.post().position, settings)
-      or call.detections.any(a => next.detections.any(b => {
-        a.recorder.name == b.recorder.name and are_too_close(a.time_ms, b.time_ms, settings)
-      }))
-  })
+// Returns the number of birds if the call has a rival in all of them.
+fn Flock.oldest_without_rival(self, call: MergedDetection) -> Size {
+  post = call.post().position
+  for at, bird in @birds {
+    if not bird.is_too_far_from(post, @settings)
+        and call.detections.all(heard => @too_close_ms(at, heard) is none) {
+      return at
+    }
+  }
+
+  @birds.size
+}
+
+fn Bird.is_too_far_from(self, post: Position, settings: BirdSettings) -> Bool {
+  // Its own posts were measured against each other when they joined.
+  not @territory.has(post) and @territory.any(own => are_too_far_apart(own, post, settings))
+}
+
+// Returns a time less than the song gap from the detection's, if its recorder heard the bird then.
+fn Flock.too_close_ms(self, bird: Size, heard: Detection) -> Int? {
+  if @settings.song_gap_ms == 0 { return none }
+  slot = slot_of(heard.time_ms, @settings)
+  for nearby in [slot, slot - 1, slot + 1] {
+    time_ms = @times_ms.get((bird, heard.recorder.name, nearby)) else continue
+    if are_too_close(time_ms, heard.time_ms, @settings) { return time_ms }
+  }
+
+  none
+}
+
+// Time is cut into slots that are one song gap long, so a recorder hears a bird at most once in
+// each.
+fn slot_of(time_ms: Int, settings: BirdSettings) -> i128 {
+  require settings.song_gap_ms > 0
+
+  time_ms.floor_div(settings.song_gap_ms)
 }

@@ -68,3 +68,10 @@ test "extreme times, places and settings don't overflow" {
     census_of([wren(in_oak("a", 0.0), 0)] + wrens(far, [5000, 9000]), widest).counted
   ) == ["0", "5000 9000"]
 }
+
+// If each call were tried against all of a bird's calls, this would run out of time.
+test "a bird that sang every call doesn't stall the census" {
+  recorders = List.filled_by(each(1, 100), i => in_oak("r{i}", F64(i)))
+  heard = List.filled_by(50_000, i => wren(recorders[i % recorders.size], 2000 * i))
+  expect census_of(heard).counted.map(bird => bird.calls.size) == [50_000]
+}
