@@ -11,5 +11,5 @@ import grants
 import io
 
 part detections, matching, merging, counting, loading
-part rivalry, grouping, census
+part rivalry, grouping, searching, census
 part proofs/distance, proofs/merging

@@ -186,3 +186,83 @@ fn census_of(heard: [Detection], settings: BirdSettings = usual_birds) -> Census
 fn call_times(birds: [Bird]) -> List<Text> {
   birds.map(bird => bird.calls.map(call => "{call.time_ms()}").join(" "))
 }
+
+fn Census.described(self) -> List<Text> {
+  @counts.map(((site, species), birds) => "{site} {species} {birds}")
+}
+
+// The rule for rivals as README.md words it, for recorders at whole millimetres. It shares nothing
+// with the package's code.
+fn plainly_rivals(a: MergedDetection, b: MergedDetection, settings: BirdSettings) -> Bool {
+  Metres.units(plain_distance_mm(plain_post(a), plain_post(b))) > settings.territory_width_m
+    or a.detections.any(first => b.detections.any(second => {
+      first.recorder.name == second.recorder.name
+        and (first.time_ms - second.time_ms).abs() < settings.song_gap_ms
+    }))
+}
+
+data PlainBird { species: Text, calls: List<MergedDetection>, posts: List<Name>, site: Text }
+
+fn Bird.plain(self) -> PlainBird {
+  PlainBird { species: @species(), calls: @calls, posts: @posts(), site: @site() }
+}
+
+// Tries each call against every call so far.
+fn plain_birds(calls: [MergedDetection], settings_of: fn(Str) -> BirdSettings) -> List<PlainBird> {
+  var birds = List<List<MergedDetection>>()
+  for next in calls {
+    species = next.detections[0].species
+    match birds.find_where(bird => bird.all(call => {
+      call.detections[0].species == species and not plainly_rivals(call, next, settings_of(species))
+    })) {
+      some(at) => birds[at].push(next)
+      none => birds.push([next])
+    }
+  }
+
+  birds.map(bird => {
+    posts = bird.map(call => plain_post(call))
+    var sites = posts.map(post => post.site).sorted()
+    sites.sort_by(site => -posts.count(post => post.site == site))
+    PlainBird {
+      species: bird[0].detections[0].species,
+      calls: bird,
+      posts: Set.of(posts.map(post => post.name)).keys().sorted(),
+      site: sites[0],
+    }
+  })
+}
+
+// Bird settings on a layout's own scale, so that many pairs of calls are at the edge of one.
+type Habits { width: Steps, gap: Ticks, nudge_ms: Nudge, spare_calls: Steps }
+
+fn Layout.bird_settings(self, habits: Habits) -> BirdSettings {
+  BirdSettings {
+    territory_width_m: Metres.units(habits.width * @step_mm),
+    song_gap_ms: max(@ms_of(habits.gap) + habits.nudge_ms, 0),
+    least_calls: 1 + habits.spare_calls,
+  }
+}
+
+fn expect_plain_census(tallied: Tally, for_wrens: BirdSettings, for_robins: BirdSettings) {
+  birds =
+    plain_birds(tallied.merged, species => if species == "robin" { for_robins } else { for_wrens })
+  var counted = List<PlainBird>(), doubtful = List<PlainBird>()
+  for bird in birds {
+    least = if bird.species == "robin" { for_robins.least_calls } else { for_wrens.least_calls }
+    if bird.calls.size < least { doubtful.push(bird) } else { counted.push(bird) }
+  }
+
+  var counts = List<Text>()
+  for site in ["east", "north", "west"] {
+    for species in ["robin", "wren"] {
+      count = counted.count(bird => bird.site == site and bird.species == species)
+      if count > 0 { counts.push("{site} {species} {count}") }
+    }
+  }
+
+  actual = census(tallied, for_wrens, Map.of_pairs([("robin", for_robins)]))
+  expect actual.counted.map(bird => bird.plain()) == counted
+  expect actual.doubtful.map(bird => bird.plain()) == doubtful
+  expect actual.described() == counts
+}

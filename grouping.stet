@@ -37,35 +37,47 @@ fn group(
   usual: BirdSettings,
   by_species: Map<Name, BirdSettings>,
 ) -> List<Bird> {
-  var flocks = Map<Text, Flock>()
+  var groupings = Map<Text, Grouping>()
   for at, call in calls {
     species = call.species()
-    edit flock = flocks.get_or_insert_by(species, () => Flock {
-      settings: settings_for(species, usual, by_species),
+    edit grouping = groupings.get_or_insert_by(species, () => Grouping {
+      flock: Flock { settings: settings_for(species, usual, by_species) },
     })
 
-    flock.add(call, at)
+    grouping.add(call, at)
   }
 
   var birds = List<Bird>()
-  for (_, flock) in flocks.into_list() { birds.append(flock.birds) }
+  for (_, grouping) in groupings.into_list() { birds.append(grouping.flock.birds) }
   birds.sort_by_int(bird => bird.started_at)
   birds
+}
+
+// The work so far on one species.
+type Grouping { flock: Flock, known: KnownRuns = KnownRuns {} }
+
+fn Grouping.add(edit self, call: MergedDetection, place_in_tally: Size) {
+  at = @flock.oldest_without_rival(call, edit @known)
+  @flock.put(at, call, place_in_tally)
 }
 
 type Flock {
   settings: BirdSettings,
   // The birds of one species, oldest first.
   birds: List<Bird> = [],
+  // Where each was first heard. This rules most birds out, and is much quicker to scan than they
+  // are.
+  first_posts: List<Position> = [],
   // The time of each of their detections, by bird, recorder and slot.
   times_ms: Map<(Size, Text, i128), Int> = Map(),
 }
 
-fn Flock.add(edit self, call: MergedDetection, place_in_tally: Size) {
+// Gives the call to a bird, which is a new one if `at` is the number of birds.
+fn Flock.put(edit self, at: Size, call: MergedDetection, place_in_tally: Size) {
   post = call.post().position
-  at = @oldest_without_rival(call)
   if at == @birds.size {
     @birds.push(Bird { calls: [call], started_at: place_in_tally, territory: [post] })
+    @first_posts.push(post)
   } else {
     @birds[at].calls.push(call)
     @birds[at].territory.push_unique(post)
@@ -77,22 +89,12 @@ fn Flock.add(edit self, call: MergedDetection, place_in_tally: Size) {
   }
 }
 
-// Returns the number of birds if the call has a rival in all of them.
-fn Flock.oldest_without_rival(self, call: MergedDetection) -> Size {
-  post = call.post().position
-  for at, bird in @birds {
-    if not bird.is_too_far_from(post, @settings)
-        and call.detections.all(heard => @too_close_ms(at, heard) is none) {
-      return at
-    }
-  }
+fn Flock.is_too_far(self, bird: Size, post: Position) -> Bool {
+  if are_too_far_apart(@first_posts[bird], post, @settings) { return true }
 
-  @birds.size
-}
-
-fn Bird.is_too_far_from(self, post: Position, settings: BirdSettings) -> Bool {
   // Its own posts were measured against each other when they joined.
-  not @territory.has(post) and @territory.any(own => are_too_far_apart(own, post, settings))
+  territory = @birds[bird].territory
+  not territory.has(post) and territory.any(own => are_too_far_apart(own, post, @settings))
 }
 
 // Returns a time less than the song gap from the detection's, if its recorder heard the bird then.

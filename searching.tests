@@ -1,0 +1,93 @@
+import random
+
+// Twelve recorders, 40 m apart, hear so many songs that runs of birds are long and often resumed.
+// Their clocks may be poor, and may stick, tick coarsely or creep.
+fn crowded_survey(seed: u32) -> List<Detection> {
+  var rng = random.new(seed), heard = List<Detection>()
+  for i in 0..12 {
+    error_ms = [0, 10, 10, 3000, 100_000][rng.below(5)]
+    site = ["east", "north", "west"][i % 3]
+    recorder = recorder_at("r{i}", F64(i % 4 * 40), F64(i / 4 * 40), error_ms, site)
+    (tick_ms, ticks) =
+      [(1, 20_000), (1, 20_000), (500, 40), (7000, 3), (1, 50), (0, 1)][rng.below(6)]
+    start_ms = rng.between(-10_000, 0)
+    for _ in 0..rng.below(30) {
+      heard.push(Detection {
+        recorder,
+        species: if rng.below(8) == 0 { "robin" } else { "wren" },
+        time_ms: start_ms + tick_ms * rng.below(ticks),
+        confidence: F64(rng.between(2, 4)) / 4.0,
+      })
+    }
+  }
+
+  heard
+}
+
+fn crowded_settings(habits: Habits) -> BirdSettings {
+  BirdSettings {
+    territory_width_m: Metres.units(40_000 * habits.width),
+    song_gap_ms: max(500 * habits.gap + habits.nudge_ms, 0),
+    least_calls: 1 + habits.spare_calls,
+  }
+}
+
+test "a census agrees with a plain version, in a crowded survey with bad clocks" (
+  seed: u32,
+  wren_habits: Habits,
+  robin_habits: Habits,
+) {
+  tallied = tally(crowded_survey(seed), usual)
+  expect_plain_census(tallied, crowded_settings(wren_habits), crowded_settings(robin_habits))
+}
+
+// Poor clocks can put a recorder's times in the tally out of order, but seldom do so by chance.
+test "grouping agrees with a plain version, even if a recorder's times go backward" (
+  seed: u32,
+  habits: Habits,
+) {
+  var calls = tally(crowded_survey(seed), usual).merged, rng = random.new(seed)
+  rng.shuffle(edit calls)
+  settings = crowded_settings(habits)
+  expect group(calls, settings, Map()).map(bird => bird.plain())
+    == plain_birds(calls, _ => settings)
+}
+
+// The rest run out of time if each call is tried against the birds one by one.
+const rows = 150_000
+
+test "a clock that sticks, or nearly does, doesn't stall the census" {
+  a = in_oak("a", 0.0)
+  spread_ms = each(1, 2000)
+  birds = census_of([wren(a, -1)] + List.filled_by(rows, i => wren(a, i % spread_ms)))
+  expect birds.counted.size + birds.doubtful.size == rows + if spread_ms == 1 { 1 } else { 0 }
+}
+
+test "a stuck clock doesn't slow the birds that are younger than its own" {
+  // Two birds share b, and one of them was heard before the clock stuck.
+  b = in_oak("b", 500.0)
+  heard = [wren(b, -5000)]
+    + List.filled(rows, wren(in_oak("a", 0.0), 0))
+    + List.filled_by(rows, i => wren(b, 1000 * (i + 1)))
+  birds = census_of(heard)
+  expect birds.counted.map(bird => bird.calls.size) == [rows / 2 + 1, rows / 2]
+  expect birds.doubtful.size == rows
+}
+
+test "a stuck clock doesn't stall the census if its birds alternate with distant ones" {
+  // The stuck clock is so poor that it joins each of b's calls, which keep b's times.
+  stuck = wren(in_oak("a", 0.0, 10_000_000_000), 1_000_000_000, 0.6)
+  b = in_oak("b", 50.0)
+  heard = List.filled(rows, stuck)
+    + List.filled_by(rows, i => wren(b, 3000 * i))
+    + List.filled_by(3000, i => wren(in_oak("far{i}", 500.0 * F64(i + 1)), 3000 * i + 1))
+  expect census_of(heard).doubtful.size == rows + 3000
+}
+
+test "a stuck clock doesn't stall the census if it joins the calls of many posts" {
+  stuck = wren(in_oak("a", 0.0, 10_000_000_000), 0, 0.6)
+  posts = List.filled_by(10_000, i => in_oak("r{i}", F64(i) / 200.0))
+  heard =
+    List.filled(rows, stuck) + List.filled_by(rows, i => wren(posts[i % posts.size], 3000 * i))
+  expect census_of(heard).doubtful.size == rows
+}
