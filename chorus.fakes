@@ -13,7 +13,13 @@ with Fs, Disk, FileInfo, FileControl = replaceable(fake_surveys())
 // The counts in the comments below are for these settings.
 pub const fake_settings = Settings { hearing_range_m: 100, confidence_floor: 0.5 }
 
-// Returns a disk that has surveys/pair, surveys/line and surveys/two_sites.
+pub const fake_bird_settings = BirdSettings {
+  territory_width_m: 100,
+  song_gap_ms: 2000,
+  least_calls: 2,
+}
+
+// Returns a disk that has surveys/pair, surveys/line, surveys/two_sites and surveys/two_wrens.
 pub fn fake_surveys() -> FakeDisk {
   var disk = FakeDisk.new()
 
@@ -38,6 +44,19 @@ pub fn fake_surveys() -> FakeDisk {
     ("b,oak,50,0,5", ["WREN,950,0.95", "WREN,6100,0.6", "ROBIN,3100,0.3"]),
     ("c,ash,50,70,40", ["WREN,1150,0.55", "ROBIN,3000,0.9", "WREN,9000,0.85"]),
     ("d,ash,50,150,5", []),
+  ])
+
+  // Two wrens share the post a, and one answers the other within the song gap. The hedge has 6
+  // calls of WREN by 2 birds, and a robin that's heard once is doubtful.
+  write_fake_survey(edit disk, "surveys/two_wrens", [
+    (
+      "a,hedge,0,0,10",
+      [
+        "WREN,1000,0.9", "WREN,1800,0.8", "WREN,11000,0.9", "WREN,11900,0.8", "WREN,21000,0.9",
+        "WREN,21700,0.8",
+      ],
+    ),
+    ("b,hedge,60,0,10", ["WREN,1100,0.6", "WREN,11100,0.6", "ROBIN,15000,0.7"]),
   ])
 
   disk

@@ -31,6 +31,16 @@ test "two sites share a wren, and count it once" {
   expect tally_of("surveys/two_sites").set_aside.size == 1
 }
 
+test "two wrens share a post, and are told apart by the song gap" {
+  tally = tally_of("surveys/two_wrens")
+  census = chorus.census(tally, chorus.fake_bird_settings)
+  expect tally.count("hedge", "WREN") == 6 and census.count("hedge", "WREN") == 2
+  expect census.counted.map(bird => bird.posts()) == [["a"], ["a"]]
+  expect census.counted.map(bird => bird.calls.map(call => call.time_ms()))
+    == [[1000, 11_000, 21_000], [1800, 11_900, 21_700]]
+  expect census.doubtful.map(bird => copy bird.species()) == ["ROBIN"]
+}
+
 fn own_disk(recorder: Text) -> FakeDisk {
   var disk = FakeDisk.new()
   chorus.write_fake_survey(edit disk, "mine", [(recorder, ["BITTERN,5,1"])])
