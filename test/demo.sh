@@ -18,6 +18,11 @@ Oak Wood: 1 WREN
 Streamside: 1 BLACKBIRD
 Streamside: 1 WREN
 14 detections, 2 set aside
+Bird: ROBIN in Oak Wood, 2 calls from r1
+Bird: WREN in Oak Wood, 2 calls from r2, r3
+Doubtful: BLACKBIRD in Streamside, 1 call from r4
+Oak Wood: 1 bird of ROBIN
+Oak Wood: 1 bird of WREN
 END
 
 # The file outside is a valid one, so only the folder's boundary can stop it being read.
@@ -54,11 +59,29 @@ awk -v folder="$work/large" 'BEGIN {
 }'
 
 "$work/demo" "$work/large" > "$work/out"
-tail -n 5 "$work/out" > "$work/counts"
+grep -v -e ' ms: ' -e '^Bird: .* 2,700 calls from r[0-9]*-[0-9]*$' "$work/out" > "$work/counts"
 diff - "$work/counts" <<END
 wood: 67500 BIRD00
 wood: 67500 BIRD01
 wood: 67500 BIRD10
 wood: 67500 BIRD11
 1,080,000 detections, 0 set aside
+wood: 25 birds of BIRD00
+wood: 25 birds of BIRD01
+wood: 25 birds of BIRD10
+wood: 25 birds of BIRD11
 END
+[ "$(grep -c '^Bird: ' "$work/out")" = 100 ]
+
+# Another recorder, out of range of those, has a stuck clock. Each of its rows is a doubtful bird
+# that's older than all the others.
+echo "stuck,wood,-500,0,20" >> "$work/large/recorders.csv"
+awk 'BEGIN {
+  print "species,time_ms,confidence"
+  for (i = 0; i < 500000; i++) print "BIRD00,-1,0.9"
+}' > "$work/large/stuck.csv"
+
+"$work/demo" "$work/large" > "$work/out"
+[ "$(grep -c '^Doubtful: BIRD00 in wood, 1 call from stuck$' "$work/out")" = 500000 ]
+tail -n 4 "$work/counts" > "$work/birds"
+tail -n 4 "$work/out" | diff "$work/birds" -
