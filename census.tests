@@ -1,3 +1,5 @@
+import random
+
 fn species_of(birds: [Bird]) -> List<Text> { birds.map(bird => copy bird.species()) }
 
 test "a bird counts at the site with the most of its calls, or else at the first by name" {
@@ -67,4 +69,43 @@ test "a census agrees with a plain version, in any layout" (
     layout.bird_settings(wren_habits),
     layout.bird_settings(robin_habits),
   )
+}
+
+// Birds live on a grid, 400 m apart, and each has nine recorders of its own that are 60 m apart.
+// One or two share a home, and a pair sing in turn. They sing from anywhere within 30 m of it each
+// way, and a song carries 50 m.
+fn simulated_wood(homes: Size, birds_per_home: Size, seed: u32) -> List<Detection> {
+  var rng = random.new(seed), heard = List<Detection>()
+  for home in 0..homes {
+    (home_x, home_y) = (F64(home % 4 * 400), F64(home / 4 * 400))
+    recorders = List.filled_by(9, i => {
+      recorder_at("r{home}-{i}", home_x + F64(i % 3 * 60 - 60), home_y + F64(i / 3 * 60 - 60), 20)
+    })
+
+    for song in 0..40 {
+      for bird in 0..birds_per_home {
+        (x, y) = (home_x + 60.0 * rng.float() - 30.0, home_y + 60.0 * rng.float() - 30.0)
+        sung_ms = 10_000 * song + 1000 * bird + rng.below(300)
+        for recorder in recorders {
+          metres = (recorder.position.x - x).hypot(recorder.position.y - y)
+          if metres <= 50.0 {
+            heard.push(wren(recorder, sung_ms + whole_mm(metres) / 343, 1.0 - metres / 100.0))
+          }
+        }
+      }
+    }
+
+    // A false detection, between the homes.
+    heard.push(wren(recorder_at("stray{home}", home_x + 200.0, home_y + 200.0), rng.below(400_000)))
+  }
+
+  heard
+}
+
+test "the birds in a simulated wood are counted, and its stray detections aren't" {
+  (homes, birds_per_home) = (each(1, 16), each(1, 2))
+  heard = simulated_wood(homes, birds_per_home, u32(each(0..3)))
+  birds =
+    census_of(heard, BirdSettings { territory_width_m: 140, song_gap_ms: 2000, least_calls: 15 })
+  expect birds.count("wood", "WREN") == homes * birds_per_home and birds.doubtful.size == homes
 }
