@@ -19,21 +19,109 @@ pub fn census(
   usual: BirdSettings,
   by_species: Map<Name, BirdSettings> = Map(),
 ) -> Census {
-  birds = group(tally.merged, usual, by_species)
-  var counted = List<Bird>(), doubtful = List<Bird>()
-  for bird in take birds {
-    if bird.calls.size >= settings_for(bird.species(), usual, by_species).least_calls {
-      counted.push(bird)
-    } else {
-      doubtful.push(bird)
+  spec all = result.counted + result.doubtful
+
+  // No call is lost, made up or given to two birds.
+  claim every call: MergedDetection { times_given(all, call) == tally.merged.count_of(call) }
+
+  // Two birds aren't passed off as one, and one bird isn't counted twice.
+  claim every bird in all {
+    is_one_bird(bird, settings_for(bird.species(), usual, by_species))
+  }
+
+  claim has_no_split_bird(all, usual, by_species)
+
+  claim every bird in result.counted {
+    bird.calls.size >= settings_for(bird.species(), usual, by_species).least_calls
+  }
+
+  claim every bird in result.doubtful {
+    bird.calls.size < settings_for(bird.species(), usual, by_species).least_calls
+  }
+
+  // The counts are of the counted birds, so adding up the sites counts none of them twice.
+  claim every site: Text {
+    every species: Text {
+      result.count(site, species)
+        == result.counted.count(bird => bird.site() == site and bird.species() == species)
     }
   }
 
-  counts = count_in_order(counted.map(bird => (copy bird.site(), copy bird.species())))
-  Census { counted, doubtful, counts }
+  claim result.counts.values().sum() == result.counted.size
+  claim result.counts.keys().strictly_sorted((a, b) => a < b)
+  claim every _, birds in result.counts { birds >= 1 }
+  claim every key in result.counts.keys() {
+    not has_invisible_char(key.0) and not has_invisible_char(key.1)
+  }
+
+  // However calls are grouped, there are never more birds than calls, and a species that called is
+  // never missing from both lists.
+  claim all.size <= tally.merged.size
+  claim every call in tally.merged {
+    any bird in all { bird.species() == call.species() }
+  }
+
+  birds = group(tally.merged, usual, by_species)
+  var counted = List<Bird>(), doubtful = List<Bird>()
+  spec grouped = birds
+  for done, bird in take birds {
+    invariant identical(
+      counted,
+      grouped[..done].filter(b => has_enough_calls(b, usual, by_species)),
+    )
+    invariant identical(
+      doubtful,
+      grouped[..done].filter(b => not has_enough_calls(b, usual, by_species)),
+    )
+    invariant is_permutation(counted + doubtful, grouped[..done])
+
+    if has_enough_calls(bird, usual, by_species) { counted.push(bird) } else { doubtful.push(bird) }
+  }
+
+  prove every call in tally.merged {
+    any bird in counted + doubtful { bird.species() == call.species() }
+  } by {
+    given_call_has_a_bird(counted + doubtful, call)
+  }
+
+  Census { counts: count_birds(counted), counted, doubtful }
+}
+
+fn has_enough_calls(bird: Bird, usual: BirdSettings, by_species: Map<Name, BirdSettings>) -> Bool {
+  bird.calls.size >= settings_for(bird.species(), usual, by_species).least_calls
 }
 
 // Returns the number of counted birds of a species at a site, which is 0 if there are none.
 pub fn Census.count(self, site: Str, species: Str) -> Int {
   @counts.get((copy site, copy species)) else 0
+}
+
+fn count_birds(birds: [Bird]) -> Map<(Text, Text), Int> {
+  claim every key: (Text, Text) {
+    (result.get(key) else 0)
+      == birds.count(bird => bird.site() == key.0 and bird.species() == key.1)
+  }
+
+  claim result.values().sum() == birds.size
+  claim result.keys().strictly_sorted((a, b) => a < b)
+  claim every _, count in result { count >= 1 }
+  claim every key in result.keys() {
+    not has_invisible_char(key.0) and not has_invisible_char(key.1)
+  }
+
+  keys: List<(Text, Text)> = birds.map(bird => (copy bird.site(), copy bird.species()))
+  prove every key: (Text, Text) {
+    keys.count(k => k == key)
+      == birds.count(bird => bird.site() == key.0 and bird.species() == key.1)
+  }
+
+  prove every bird in birds {
+    not has_invisible_char(bird.site()) and not has_invisible_char(bird.species())
+  }
+
+  prove every key in keys {
+    not has_invisible_char(key.0) and not has_invisible_char(key.1)
+  }
+
+  count_in_order(keys)
 }

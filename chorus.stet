@@ -12,4 +12,4 @@ import io
 
 part detections, matching, merging, counting, loading
 part rivalry, grouping, searching, census
-part proofs/distance, proofs/merging
+part proofs/distance, proofs/merging, proofs/grouping

@@ -10,6 +10,7 @@ pub type Tally {
   // The detections below the confidence floor, in the order in which they were given.
   pub readonly set_aside: List<Detection>,
 }
+  claim every call in @merged { has_distinct_recorders(call) }
 
 pub fn tally(detections: [Detection], settings: Settings) -> Tally {
   // No detection is lost, made up or used twice.
@@ -73,7 +74,9 @@ pub fn tally(detections: [Detection], settings: Settings) -> Tally {
     used_species_has_a_call(merged, heard, settings)
   }
 
-  prove every call in merged { is_true_to_its_detections(call) } by {
+  prove every call in merged {
+    is_true_to_its_detections(call) and has_distinct_recorders(call)
+  } by {
     one_call_is_true_to_its_detections(call, settings)
   }
 
@@ -90,11 +93,7 @@ pub fn Tally.count(self, site: Str, species: Str) -> Int {
 // goes to the earlier one, and then to the recorder whose name sorts first.
 pub fn MergedDetection.site(self) -> Str {
   claim any best in @detections {
-    result == best.recorder.site and every other in @detections {
-      other.confidence < best.confidence
-        or (other.confidence == best.confidence
-          and (best.time_ms, best.recorder.name) <= (other.time_ms, other.recorder.name))
-    }
+    result == best.recorder.site and is_most_confident(best, self)
   }
 
   @post().site
@@ -102,6 +101,8 @@ pub fn MergedDetection.site(self) -> Str {
 
 // Returns the recorder that gives the call its site.
 fn MergedDetection.post(self) -> read Recorder {
+  claim any best in @detections { result == best.recorder and is_most_confident(best, self) }
+
   best = @detections.min_by(d => (-d.confidence, d.time_ms, d.recorder.name[..]))
     else panic("a call has a detection")
   best.recorder
@@ -161,4 +162,12 @@ fn count_in_order(take keys: List<(Text, Text)>) -> Map<(Text, Text), Int> {
   }
 
   counts
+}
+
+pub spec fn is_most_confident(best: Detection, call: MergedDetection) -> Bool {
+  every other in call.detections {
+    other.confidence < best.confidence
+      or (other.confidence == best.confidence
+        and (best.time_ms, best.recorder.name) <= (other.time_ms, other.recorder.name))
+  }
 }

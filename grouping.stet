@@ -11,10 +11,21 @@ pub type Bird {
   territory: List<Position>,
 } where calls.size > 0
 
-pub fn Bird.species(self) -> Str { @calls[0].species() }
+pub fn Bird.species(self) -> Str {
+  claim any call in @calls { call.species() == result }
+
+  @calls[0].species()
+}
 
 // Returns the names of its calls' posts, each once and in order of name.
 pub fn Bird.posts(self) -> List<Name> {
+  claim every name in result {
+    any call in @calls { call.post().name == name }
+  }
+
+  claim every call in @calls { result.has(call.post().name) }
+  claim result.strictly_sorted((a, b) => a < b)
+
   var names = @calls.map(call => call.post().name)
   names.sort()
   names.dedup()
@@ -23,11 +34,23 @@ pub fn Bird.posts(self) -> List<Name> {
 
 // Returns the site that has the most of its calls. A tie goes to the one whose name sorts first.
 pub fn Bird.site(self) -> Str {
-  var calls_at = Map<Text, Int>()
-  for call in @calls { calls_at.increment(call.site()) }
-  best = @calls.min_by(
-    call => (-(calls_at.get(call.site()) else panic("it was counted")), call.site())
-  ) else panic("a bird has a call")
+  claim any call in @calls { call.site() == result }
+  claim every other in @calls {
+    calls_at(self, other.site()) < calls_at(self, result)
+      or (calls_at(self, other.site()) == calls_at(self, result) and result <= other.site())
+  }
+
+  var by_site = Map<Text, Int>()
+  for done, call in @calls {
+    invariant every site: Text {
+      (by_site.get(site) else 0) == @calls[..done].count(own => own.site() == site)
+    }
+
+    by_site.increment(call.site())
+  }
+
+  best = @calls.min_by(call => (-(by_site.get(call.site()) else 0), call.site()))
+    else panic("a bird has a call")
   best.site()
 }
 
@@ -37,28 +60,91 @@ fn group(
   usual: BirdSettings,
   by_species: Map<Name, BirdSettings>,
 ) -> List<Bird> {
-  var groupings = Map<Text, Grouping>()
-  for at, call in calls {
-    species = call.species()
-    edit grouping = groupings.get_or_insert_by(species, () => Grouping {
-      flock: Flock { settings: settings_for(species, usual, by_species) },
-    })
+  proved require every call in calls { has_distinct_recorders(call) }
+  claim every call: MergedDetection { times_given(result, call) == calls.count_of(call) }
+  claim every bird in result {
+    is_one_bird(bird, settings_for(bird.species(), usual, by_species))
+  }
 
-    grouping.add(call, at)
+  claim has_no_split_bird(result, usual, by_species)
+  claim result.size <= calls.size
+
+  var groupings = Map<Text, Grouping>()
+  for at, next in calls {
+    invariant every call: MergedDetection {
+      groupings.values().sum(grouping => times_given(grouping.flock.birds, call))
+        == calls[..at].count_of(call)
+    }
+
+    invariant groupings.values().sum(grouping => grouping.flock.birds.size) <= at
+    invariant every species, grouping in groupings {
+      grouping.flock.settings == settings_for(species, usual, by_species)
+        and are_all_of(grouping.flock.birds, species)
+    }
+
+    species = next.species()
+    edit grouping = groupings.get_or_insert_by(
+      species,
+      () => Grouping.new(settings_for(species, usual, by_species)),
+    )
+    grouping.add(next, at)
   }
 
   var birds = List<Bird>()
-  for (_, grouping) in groupings.into_list() { birds.append(grouping.flock.birds) }
+  flocks = groupings.into_list()
+  for done, (_, grouping) in flocks {
+    invariant every call: MergedDetection {
+      times_given(birds, call)
+        == flocks[..done].sum(flock => times_given(flock.1.flock.birds, call))
+    }
+
+    invariant every bird in birds {
+      is_one_bird(bird, settings_for(bird.species(), usual, by_species))
+    }
+
+    invariant birds.size == flocks[..done].sum(flock => flock.1.flock.birds.size)
+    invariant has_no_split_bird(birds, usual, by_species)
+    invariant every bird in birds {
+      every later in flocks[done..] { bird.species() != later.0 }
+    }
+
+    birds.append(grouping.flock.birds)
+  }
+
   birds.sort_by_int(bird => bird.started_at)
   birds
 }
 
 // The work so far on one species.
-type Grouping { flock: Flock, known: KnownRuns = KnownRuns {} }
+type Grouping { flock: Flock, known: KnownRuns }
+  claim @flock.is_valid() and @known.is_true_of(@flock)
+  claim every bird in @flock.birds { has_no_rivals(bird, @flock.settings) }
+  claim are_all_apart(@flock.birds, @flock.settings)
 
-fn Grouping.add(edit self, call: MergedDetection, place_in_tally: Size) {
-  at = @flock.oldest_without_rival(call, edit @known)
-  @flock.put(at, call, place_in_tally)
+fn Grouping.new(settings: BirdSettings) -> Grouping {
+  Grouping { flock: Flock { settings }, known: KnownRuns {} }
+}
+
+fn Grouping.add(edit self, next: MergedDetection, place_in_tally: Size) {
+  proved require has_distinct_recorders(next)
+  claim @flock.settings == old @flock.settings
+  claim @flock.birds.size <= old @flock.birds.size + 1
+  claim every call: MergedDetection {
+    times_given(@flock.birds, call) == times_given(old @flock.birds, call) + [next].count_of(call)
+  }
+
+  claim every species: Text {
+    if are_all_of(old @flock.birds, species) and next.species() == species {
+      are_all_of(@flock.birds, species)
+    }
+  }
+
+  at = @flock.oldest_without_rival(next, edit @known)
+  spec before = @flock
+  @flock.put(at, next, place_in_tally)
+  proof putting_keeps_runs(before, @flock, at, next, @known)
+  proof putting_keeps_rules(before.birds, @flock.birds, at, next, @flock.settings)
+  proof putting_uses_call_once(before.birds, @flock.birds, at, next)
 }
 
 type Flock {
@@ -68,39 +154,75 @@ type Flock {
   // Where each was first heard. This rules most birds out, and is much quicker to scan than they
   // are.
   first_posts: List<Position> = [],
-  // The time of each of their detections, by bird, recorder and slot.
-  times_ms: Map<(Size, Text, i128), Int> = Map(),
+  times_ms: Times = Map(),
 }
+
+// The time of each detection, by bird, recorder and slot.
+type Times = Map<(Size, Text, i128), Int>
 
 // Gives the call to a bird, which is a new one if `at` is the number of birds.
 fn Flock.put(edit self, at: Size, call: MergedDetection, place_in_tally: Size) {
+  proved require @is_valid(), has_distinct_recorders(call)
+  proved require at == @birds.size
+    or (at < @birds.size and not has_rival(@birds[at], call, @settings))
+  claim @is_valid() and @settings == old @settings
+  claim is_put_at(old @birds, @birds, at, call)
+
+  spec before = @birds
   post = call.post().position
   if at == @birds.size {
     @birds.push(Bird { calls: [call], started_at: place_in_tally, territory: [post] })
     @first_posts.push(post)
   } else {
     @birds[at].calls.push(call)
-    @birds[at].territory.push_unique(post)
+    if not @birds[at].has_post(post) { @birds[at].territory.push(post) }
   }
 
-  if @settings.song_gap_ms == 0 { return }
-  for heard in call.detections {
-    @times_ms[(at, heard.recorder.name, slot_of(heard.time_ms, @settings))] = heard.time_ms
+  prove is_put_at(before, @birds, at, call)
+  proof width_is_symmetric(@settings)
+  prove has_true_territory(@birds[at], @settings)
+  prove has_true_posts(@birds, @first_posts, @settings)
+  note_times(edit @times_ms, at, call, @settings)
+  proof putting_keeps_times(before, @birds, old @times_ms, @times_ms, at, call, @settings)
+}
+
+fn note_times(edit times_ms: Times, bird: Size, call: MergedDetection, settings: BirdSettings) {
+  proved require has_distinct_recorders(call)
+  claim are_noted(old times_ms, times_ms, bird, call.detections, settings)
+
+  if settings.song_gap_ms == 0 { return }
+  for done, heard in call.detections {
+    invariant are_noted(old times_ms, times_ms, bird, call.detections[..done], settings)
+
+    times_ms[(bird, heard.recorder.name, slot_of(heard.time_ms, settings))] = heard.time_ms
   }
 }
 
+fn Bird.has_post(self, post: Position) -> Bool { @territory.any(own => own.key() == post.key()) }
+
 fn Flock.is_too_far(self, bird: Size, post: Position) -> Bool {
+  proved require @is_valid(), bird < @birds.size
+  claim result == is_far(@birds[bird], post, @settings)
+
   if are_too_far_apart(@first_posts[bird], post, @settings) { return true }
 
   // Its own posts were measured against each other when they joined.
-  territory = @birds[bird].territory
-  not territory.has(post) and territory.any(own => are_too_far_apart(own, post, @settings))
+  if @birds[bird].has_post(post) { return false }
+  @birds[bird].territory.any(own => are_too_far_apart(own, post, @settings))
 }
 
 // Returns a time less than the song gap from the detection's, if its recorder heard the bird then.
 fn Flock.too_close_ms(self, bird: Size, heard: Detection) -> Int? {
+  proved require @is_valid(), bird < @birds.size
+  claim (result is not none) == is_busy(@birds[bird], heard.recorder.name, heard.time_ms, @settings)
+  claim if result is some(time_ms) {
+    was_heard(@birds[bird], heard.recorder.name, time_ms)
+      and (time_ms - heard.time_ms).abs() < @settings.song_gap_ms
+  }
+
   if @settings.song_gap_ms == 0 { return none }
   slot = slot_of(heard.time_ms, @settings)
+  proof close_time_is_in_a_nearby_slot(self, bird, heard)
   for nearby in [slot, slot - 1, slot + 1] {
     time_ms = @times_ms.get((bird, heard.recorder.name, nearby)) else continue
     if are_too_close(time_ms, heard.time_ms, @settings) { return time_ms }
@@ -115,4 +237,43 @@ fn slot_of(time_ms: Int, settings: BirdSettings) -> i128 {
   require settings.song_gap_ms > 0
 
   time_ms.floor_div(settings.song_gap_ms)
+}
+
+pub spec fn times_given(birds: [Bird], call: MergedDetection) -> Int {
+  birds.sum(bird => bird.calls.count_of(call))
+}
+
+pub spec fn calls_at(bird: Bird, site: Str) -> Int { bird.calls.count(call => call.site() == site) }
+
+pub spec fn is_one_bird(bird: Bird, settings: BirdSettings) -> Bool {
+  (every call in bird.calls { call.species() == bird.species() }) and has_no_rivals(bird, settings)
+}
+
+pub spec fn has_no_rivals(bird: Bird, settings: BirdSettings) -> Bool {
+  every i, a in bird.calls {
+    every j, b in bird.calls { i == j or not are_rivals(a, b, settings) }
+  }
+}
+
+// No two of the birds could be one.
+pub spec fn has_no_split_bird(
+  birds: [Bird],
+  usual: BirdSettings,
+  by_species: Map<Name, BirdSettings>,
+) -> Bool {
+  every i, a in birds {
+    every j, b in birds {
+      i == j
+        or a.species() != b.species()
+        or are_kept_apart(a, b, settings_for(a.species(), usual, by_species))
+    }
+  }
+}
+
+pub spec fn are_kept_apart(first: Bird, second: Bird, settings: BirdSettings) -> Bool {
+  opaque
+
+  any a in first.calls {
+    any b in second.calls { are_rivals(a, b, settings) }
+  }
 }

@@ -25,11 +25,43 @@ fn settings_for(
 
 // Whether one bird can't have posts in both places.
 fn are_too_far_apart(a: Position, b: Position, settings: BirdSettings) -> Bool {
-  distance = distance_mm(a, b) else return true
+  claim result == is_beyond_width(a, b, settings)
+
+  distance = separation_mm(a, b) else return true
   distance > settings.territory_width_m.units
 }
+
+// The prover can't see that a float distance is the same both ways round, so this always measures
+// from the same end.
+fn separation_mm(a: Position, b: Position) -> Int? {
+  claim result == distance_mm(a, b) or result == distance_mm(b, a)
+
+  if a.key() <= b.key() { distance_mm(a, b) } else { distance_mm(b, a) }
+}
+
+type PositionKey = (u64, u64)
+
+fn Position.key(self) -> PositionKey { (@x.bits(), @y.bits()) }
 
 // Whether one bird can't have sung at both times, by one clock.
 fn are_too_close(a_ms: Int, b_ms: Int, settings: BirdSettings) -> Bool {
   (i128(a_ms) - b_ms).abs() < settings.song_gap_ms
+}
+
+// The rule for two calls of one species in the survey's own terms, for claims.
+pub spec fn are_rivals(a: MergedDetection, b: MergedDetection, settings: BirdSettings) -> Bool {
+  opaque
+
+  is_beyond_width(a.post().position, b.post().position, settings) or any first in a.detections {
+    any second in b.detections {
+      first.recorder.name == second.recorder.name
+        and (first.time_ms - second.time_ms).abs() < settings.song_gap_ms
+    }
+  }
+}
+
+pub spec fn is_beyond_width(a: Position, b: Position, settings: BirdSettings) -> Bool {
+  opaque
+
+  not (separation_mm(a, b) is some(mm) and mm <= settings.territory_width_m.units)
 }

@@ -14,29 +14,46 @@ type KnownRuns {
   mixed: Map<(PositionKey, Text), List<Run>> = Map(),
 }
 
-type PositionKey = (u64, u64)
-
-fn Position.key(self) -> PositionKey { (@x.bits(), @y.bits()) }
-
 // Returns the number of birds if the call has a rival in all of them.
 fn Flock.oldest_without_rival(self, call: MergedDetection, edit known: KnownRuns) -> Size {
+  proved require @is_valid(), known.is_true_of(self)
+  claim known.is_true_of(self)
+  claim result <= @birds.size
+  claim every i in 0..result { has_rival(@birds[i], call, @settings) }
+  claim result == @birds.size or not has_rival(@birds[result], call, @settings)
+
   post = call.post().position
-  edit distant = known.distant.get_or_insert(post.key(), [])
   var at: Size = 0
   loop {
-    at = @distant_run(at, post, edit distant).end
+    invariant known.is_true_of(self)
+    invariant at <= @birds.size and every i in 0..at { has_rival(@birds[i], call, @settings) }
+
+    edit distant = known.distant.get_or_insert(post.key(), [])
+    far = @distant_run(at, post, edit distant)
+    proof run_has_rivals(self, far, call, none, 0)
+    at = far.end
+    prove every i in 0..at { has_rival(@birds[i], call, @settings) }
     if at == @birds.size { return at }
     heard = call.detections.first_where(d => @too_close_ms(at, d) is not none) else return at
     edit busy = known.busy.get_or_insert(heard.recorder.name, [])
     edit mixed = known.mixed.get_or_insert((post.key(), heard.recorder.name), [])
-    at = @mixed_run(at, post, heard, edit distant, edit busy, edit mixed).end
+    run = @mixed_run(at, post, heard, edit distant, edit busy, edit mixed)
+    proof run_has_rivals(self, run, call, heard.recorder.name, heard.time_ms)
+    at = run.end
   }
 }
 
 // Returns a run that ends at the first bird, from `from` on, that's near enough to the post.
 fn Flock.distant_run(self, from: Size, post: Position, edit distant: List<Run>) -> Run {
+  proved require @is_valid(), from <= @birds.size, @has_runs(distant, post, none)
+  claim @has_runs(distant, post, none) and @has_run(result, post, none)
+  claim result.start <= from <= result.end
+  claim result.end == @birds.size or not is_far(@birds[result.end], post, @settings)
+
   var run = Run.empty(from)
   loop {
+    invariant @has_run(run, post, none) and run.start <= from <= run.end
+
     // These runs hold at all times, so any will do.
     run = run.resumed(distant, 0)
     if run.end == @birds.size or not @is_too_far(run.end, post) { break }
@@ -49,8 +66,17 @@ fn Flock.distant_run(self, from: Size, post: Position, edit distant: List<Run>) 
 
 // Returns a run that ends at the first bird, from `from` on, that was free to make the detection.
 fn Flock.busy_run(self, from: Size, heard: Detection, edit busy: List<Run>) -> Run {
+  spec recorder = heard.recorder.name
+
+  proved require @is_valid(), from <= @birds.size, @has_runs(busy, none, recorder)
+  claim @has_runs(busy, none, recorder) and @has_run(result, none, recorder)
+  claim result.start <= from <= result.end and result.holds_at(heard.time_ms)
+
   var run = Run.empty(from)
   loop {
+    invariant @has_run(run, none, recorder)
+    invariant run.start <= from <= run.end and run.holds_at(heard.time_ms)
+
     run = run.resumed(busy, heard.time_ms)
     if run.end == @birds.size { break }
     sung_ms = @too_close_ms(run.end, heard) else break
@@ -76,8 +102,20 @@ fn Flock.mixed_run(
   edit busy: List<Run>,
   edit mixed: List<Run>,
 ) -> Run {
+  spec recorder = heard.recorder.name
+
+  proved require @is_valid(), from <= @birds.size, @has_runs(mixed, post, recorder)
+  proved require @has_runs(distant, post, none), @has_runs(busy, none, recorder)
+  claim @has_runs(distant, post, none) and @has_runs(busy, none, recorder)
+  claim @has_runs(mixed, post, recorder) and @has_run(result, post, recorder)
+  claim result.start <= from <= result.end and result.holds_at(heard.time_ms)
+
   var run = Run.empty(from)
   loop {
+    invariant @has_runs(distant, post, none) and @has_runs(busy, none, recorder)
+    invariant @has_run(run, post, recorder)
+    invariant run.start <= from <= run.end and run.holds_at(heard.time_ms)
+
     run = run.resumed(mixed, heard.time_ms)
     end = run.end
     run = run.joined(@busy_run(run.end, heard, edit busy))
@@ -122,6 +160,8 @@ fn Run.resumed(self, known: [Run], time_ms: Int) -> Run {
 
 // Puts a run among the known ones, in place of those that start inside it.
 fn remember(edit known: List<Run>, run: Run) {
+  claim every kept in known { kept == run or (old known).has(kept) }
+
   if run.end == run.start { return }
   from = known.partition_point(other => other.start < run.start)
   to = from + known[from..].partition_point(other => other.start < run.end)

@@ -19,7 +19,7 @@ proof fn used_species_has_a_call(calls: [MergedDetection], heard: Detection, set
 
 proof fn one_call_is_true_to_its_detections(call: MergedDetection, settings: Settings) {
   require is_one_call(call, settings)
-  claim is_true_to_its_detections(call)
+  claim is_true_to_its_detections(call) and has_distinct_recorders(call)
 
   prove every j in 0..call.detections.size {
     every i in 0..j {

@@ -1,0 +1,357 @@
+// Definitions and lemmas for the proofs about birds.
+
+part of chorus
+
+spec fn has_distinct_recorders(call: MergedDetection) -> Bool {
+  every j in 0..call.detections.size {
+    every i in 0..j {
+      call.detections[i].recorder.name != call.detections[j].recorder.name
+    }
+  }
+}
+
+spec fn has_rival(bird: Bird, call: MergedDetection, settings: BirdSettings) -> Bool {
+  any own in bird.calls { are_rivals(own, call, settings) }
+}
+
+spec fn is_far(bird: Bird, post: Position, settings: BirdSettings) -> Bool {
+  any own in bird.calls { is_beyond_width(own.post().position, post, settings) }
+}
+
+spec fn was_heard(bird: Bird, recorder: Text, time_ms: Int) -> Bool {
+  any own in bird.calls {
+    any heard in own.detections { heard.recorder.name == recorder and heard.time_ms == time_ms }
+  }
+}
+
+spec fn is_busy(bird: Bird, recorder: Text, time_ms: Int, settings: BirdSettings) -> Bool {
+  any own in bird.calls {
+    any heard in own.detections {
+      heard.recorder.name == recorder and (heard.time_ms - time_ms).abs() < settings.song_gap_ms
+    }
+  }
+}
+
+// What the flock stores to save time agrees with its birds' calls.
+spec fn Flock.is_valid(self) -> Bool {
+  opaque
+
+  has_true_posts(@birds, @first_posts, @settings) and has_true_times(@birds, @times_ms, @settings)
+}
+
+spec fn has_true_posts(birds: [Bird], first_posts: [Position], settings: BirdSettings) -> Bool {
+  first_posts.size == birds.size and every i, bird in birds {
+    identical(first_posts[i], bird.calls[0].post().position) and has_true_territory(bird, settings)
+  }
+}
+
+spec fn has_true_territory(bird: Bird, settings: BirdSettings) -> Bool {
+  (every call in bird.calls {
+    any own in bird.territory { identical(own, call.post().position) }
+  })
+    and (every own in bird.territory {
+      any call in bird.calls { identical(own, call.post().position) }
+    })
+    and every own in bird.territory { not is_far(bird, own, settings) }
+}
+
+spec fn has_true_times(birds: [Bird], times_ms: Times, settings: BirdSettings) -> Bool {
+  (every key, time_ms in times_ms {
+    key.0 < birds.size and was_heard(birds[key.0], key.1, time_ms)
+  })
+    and if settings.song_gap_ms > 0 {
+      every i, bird in birds {
+        every call in bird.calls {
+          every heard in call.detections {
+            times_ms.get((i, heard.recorder.name, slot_of(heard.time_ms, settings)))
+              == heard.time_ms
+          }
+        }
+      }
+    }
+}
+
+spec fn is_put_at(before: [Bird], after: [Bird], at: Int, call: MergedDetection) -> Bool {
+  0 <= at <= before.size
+    and after.size == max(before.size, at + 1)
+    and (every i in 0..before.size { i == at or identical(after[i], before[i]) })
+    and identical(
+      after[at].calls,
+      if at < before.size { before[at].calls + [call] } else { [call] },
+    )
+}
+
+// Whether the bird turns away any call that has this post, and that this recorder heard then.
+spec fn turns_away(
+  bird: Bird,
+  post: Position?,
+  recorder: Text?,
+  time_ms: Int,
+  settings: BirdSettings,
+) -> Bool {
+  (post is some(position) and is_far(bird, position, settings))
+    or (recorder is some(name) and is_busy(bird, name, time_ms, settings))
+}
+
+spec fn Flock.has_run(self, run: Run, post: Position?, recorder: Text?) -> Bool {
+  run.start <= run.end <= @birds.size
+    and (recorder is not none
+      or (run.earliest_ms == Int.min_value() and run.latest_ms == Int.max_value()))
+    and every i in run.start..run.end {
+      every time_ms: Int {
+        if run.holds_at(time_ms) { turns_away(@birds[i], post, recorder, time_ms, @settings) }
+      }
+    }
+}
+
+spec fn Flock.has_runs(self, runs: [Run], post: Position?, recorder: Text?) -> Bool {
+  every run in runs { @has_run(run, post, recorder) }
+}
+
+spec fn KnownRuns.is_true_of(self, flock: Flock) -> Bool {
+  (every post: Position {
+    if @distant.get(post.key()) is some(runs) { flock.has_runs(runs, post, none) }
+  })
+    and (every recorder: Text {
+      if @busy.get(recorder) is some(runs) { flock.has_runs(runs, none, recorder) }
+    })
+    and every post: Position {
+      every recorder: Text {
+        if @mixed.get((post.key(), recorder)) is some(runs) { flock.has_runs(runs, post, recorder) }
+      }
+    }
+}
+
+spec fn are_all_of(birds: [Bird], species: Text) -> Bool {
+  every bird in birds {
+    every call in bird.calls { call.species() == species }
+  }
+}
+
+spec fn are_all_apart(birds: [Bird], settings: BirdSettings) -> Bool {
+  every i, a in birds {
+    every j, b in birds { i == j or are_kept_apart(a, b, settings) }
+  }
+}
+
+proof fn width_is_symmetric(settings: BirdSettings) {
+  claim every a: Position {
+    every b: Position {
+      is_beyond_width(a, b, settings) == is_beyond_width(b, a, settings)
+    }
+  }
+
+  claim every post: Recorder { not is_beyond_width(post.position, post.position, settings) }
+}
+
+proof fn rivalry_is_mutual(a: MergedDetection, b: MergedDetection, settings: BirdSettings) {
+  claim are_rivals(a, b, settings) == are_rivals(b, a, settings)
+
+  width_is_symmetric(settings)
+}
+
+proof fn close_times_have_close_slots(settings: BirdSettings) {
+  require settings.song_gap_ms > 0
+  claim every a: Int {
+    every b: Int {
+      if (a - b).abs() < settings.song_gap_ms {
+        (slot_of(a, settings) - slot_of(b, settings)).abs() <= 1
+      }
+    }
+  }
+}
+
+proof fn a_slot_is_within_the_gap(settings: BirdSettings) {
+  require settings.song_gap_ms > 0
+  claim every a: Int {
+    every b: Int {
+      if slot_of(a, settings) == slot_of(b, settings) { (a - b).abs() < settings.song_gap_ms }
+    }
+  }
+}
+
+// `after` is `before` with the times of these detections added.
+spec fn are_noted(
+  before: Times,
+  after: Times,
+  bird: Size,
+  detections: [Detection],
+  settings: BirdSettings,
+) -> Bool {
+  if settings.song_gap_ms == 0 { return identical(after, before) }
+  (every heard in detections {
+    after.get((bird, heard.recorder.name, slot_of(heard.time_ms, settings))) == heard.time_ms
+  })
+    and every key: (Size, Text, i128) {
+      after.get(key) == before.get(key) or any heard in detections {
+        key == (bird, heard.recorder.name, slot_of(heard.time_ms, settings))
+      }
+    }
+}
+
+proof fn putting_keeps_calls(before: [Bird], after: [Bird], at: Int, next: MergedDetection) {
+  require is_put_at(before, after, at, next)
+  claim every i, bird in before {
+    every k, call in bird.calls {
+      k < after[i].calls.size and identical(after[i].calls[k], call)
+    }
+  }
+}
+
+proof fn putting_keeps_times(
+  before: [Bird],
+  after: [Bird],
+  times_before: Times,
+  times_after: Times,
+  at: Size,
+  next: MergedDetection,
+  settings: BirdSettings,
+) {
+  require is_put_at(before, after, at, next), has_true_times(before, times_before, settings)
+  require at == before.size or not has_rival(before[at], next, settings)
+  require are_noted(times_before, times_after, at, next.detections, settings)
+  claim has_true_times(after, times_after, settings)
+
+  putting_keeps_calls(before, after, at, next)
+  prove every heard in next.detections { was_heard(after[at], heard.recorder.name, heard.time_ms) }
+  prove every key, time_ms in times_before { was_heard(after[key.0], key.1, time_ms) }
+  if settings.song_gap_ms > 0 and at < before.size {
+    a_slot_is_within_the_gap(settings)
+    prove every call in before[at].calls {
+      every own in call.detections {
+        every heard in next.detections {
+          own.recorder.name != heard.recorder.name
+            or slot_of(own.time_ms, settings) != slot_of(heard.time_ms, settings)
+        }
+      }
+    }
+  }
+}
+
+proof fn putting_keeps_runs(
+  before: Flock,
+  after: Flock,
+  at: Int,
+  next: MergedDetection,
+  known: KnownRuns,
+) {
+  require is_put_at(before.birds, after.birds, at, next), after.settings == before.settings
+  require known.is_true_of(before)
+  claim known.is_true_of(after)
+
+  putting_keeps_calls(before.birds, after.birds, at, next)
+  prove every i, bird in before.birds {
+    every post: Position {
+      if is_far(bird, post, before.settings) { is_far(after.birds[i], post, before.settings) }
+    }
+  }
+
+  prove every i, bird in before.birds {
+    every recorder: Text {
+      every time_ms: Int {
+        if is_busy(bird, recorder, time_ms, before.settings) {
+          is_busy(after.birds[i], recorder, time_ms, before.settings)
+        }
+      }
+    }
+  }
+
+  prove every run: Run {
+    every post: Position? {
+      every recorder: Text? {
+        if before.has_run(run, post, recorder) { after.has_run(run, post, recorder) }
+      }
+    }
+  }
+}
+
+proof fn putting_keeps_rules(
+  before: [Bird],
+  after: [Bird],
+  at: Int,
+  next: MergedDetection,
+  settings: BirdSettings,
+) {
+  require is_put_at(before, after, at, next)
+  require every i in 0..at { has_rival(before[i], next, settings) }
+  require at == before.size or not has_rival(before[at], next, settings)
+  require are_all_apart(before, settings), every bird in before { has_no_rivals(bird, settings) }
+  claim are_all_apart(after, settings)
+  claim every bird in after { has_no_rivals(bird, settings) }
+
+  putting_keeps_calls(before, after, at, next)
+  prove every call: MergedDetection {
+    are_rivals(call, next, settings) == are_rivals(next, call, settings)
+  } by {
+    rivalry_is_mutual(call, next, settings)
+  }
+}
+
+proof fn putting_uses_call_once(before: [Bird], after: [Bird], at: Int, next: MergedDetection) {
+  require is_put_at(before, after, at, next)
+  claim every call: MergedDetection {
+    times_given(after, call) == times_given(before, call) + [next].count_of(call)
+  }
+
+  if at < before.size {
+    prove identical(after, before.with_item_at(at, after[at]))
+  } else {
+    prove identical(after, before + [after[at]])
+  }
+}
+
+proof fn close_time_is_in_a_nearby_slot(flock: Flock, bird: Size, heard: Detection) {
+  spec slot = slot_of(heard.time_ms, flock.settings)
+
+  require flock.is_valid(), bird < flock.birds.size, flock.settings.song_gap_ms > 0
+
+  claim if is_busy(flock.birds[bird], heard.recorder.name, heard.time_ms, flock.settings) {
+    is_close_in_slot(flock, bird, heard, slot)
+      or is_close_in_slot(flock, bird, heard, slot - 1)
+      or is_close_in_slot(flock, bird, heard, slot + 1)
+  }
+
+  close_times_have_close_slots(flock.settings)
+  prove every call in flock.birds[bird].calls {
+    every own in call.detections {
+      if own.recorder.name == heard.recorder.name
+          and (own.time_ms - heard.time_ms).abs() < flock.settings.song_gap_ms {
+        is_close_in_slot(flock, bird, heard, slot_of(own.time_ms, flock.settings))
+          and (slot_of(own.time_ms, flock.settings) - slot).abs() <= 1
+      }
+    }
+  }
+}
+
+spec fn is_close_in_slot(flock: Flock, bird: Size, heard: Detection, slot: i128) -> Bool {
+  flock.times_ms.get((bird, heard.recorder.name, slot)) is some(time_ms)
+    and (time_ms - heard.time_ms).abs() < flock.settings.song_gap_ms
+}
+
+proof fn run_has_rivals(
+  flock: Flock,
+  run: Run,
+  call: MergedDetection,
+  recorder: Text?,
+  time_ms: Int,
+) {
+  require flock.has_run(run, call.post().position, recorder), run.holds_at(time_ms)
+  require if recorder is some(name) {
+    any heard in call.detections { heard.recorder.name == name and heard.time_ms == time_ms }
+  }
+
+  claim every i in run.start..run.end { has_rival(flock.birds[i], call, flock.settings) }
+
+  prove every i in run.start..run.end {
+    turns_away(flock.birds[i], call.post().position, recorder, time_ms, flock.settings)
+  }
+}
+
+proof fn given_call_has_a_bird(birds: [Bird], call: MergedDetection) {
+  require times_given(birds, call) >= 1
+  require every bird in birds {
+    every own in bird.calls { own.species() == bird.species() }
+  }
+
+  claim any bird in birds { bird.species() == call.species() }
+}
