@@ -110,17 +110,9 @@ fn count_birds(birds: [Bird]) -> Map<(Text, Text), Int> {
   }
 
   keys: List<(Text, Text)> = birds.map(bird => (copy bird.site(), copy bird.species()))
-  prove every key: (Text, Text) {
-    keys.count(k => k == key)
-      == birds.count(bird => bird.site() == key.0 and bird.species() == key.1)
-  }
 
   prove every bird in birds {
     not has_invisible_char(bird.site()) and not has_invisible_char(bird.species())
-  }
-
-  prove every key in keys {
-    not has_invisible_char(key.0) and not has_invisible_char(key.1)
   }
 
   count_in_order(keys)

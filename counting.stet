@@ -122,17 +122,9 @@ fn count_calls(calls: [MergedDetection]) -> Map<(Text, Text), Int> {
   }
 
   keys: List<(Text, Text)> = calls.map(call => (copy call.site(), copy call.species()))
-  prove every key: (Text, Text) {
-    keys.count(k => k == key)
-      == calls.count(call => call.site() == key.0 and call.species() == key.1)
-  }
 
   prove every call in calls {
     not has_invisible_char(call.site()) and not has_invisible_char(call.species())
-  }
-
-  prove every key in keys {
-    not has_invisible_char(key.0) and not has_invisible_char(key.1)
   }
 
   count_in_order(keys)

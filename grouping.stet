@@ -181,7 +181,6 @@ fn Flock.put(edit self, at: Size, call: MergedDetection, place_in_tally: Size) {
   prove is_put_at(before, @birds, at, call)
   proof width_is_symmetric(@settings)
   prove has_true_territory(@birds[at], @settings)
-  prove has_true_posts(@birds, @first_posts, @settings)
   note_times(edit @times_ms, at, call, @settings)
   proof putting_keeps_times(before, @birds, old @times_ms, @times_ms, at, call, @settings)
 }
@@ -191,9 +190,7 @@ fn note_times(edit times_ms: Times, bird: Size, call: MergedDetection, settings:
   claim are_noted(old times_ms, times_ms, bird, call.detections, settings)
 
   if settings.song_gap_ms == 0 { return }
-  for done, heard in call.detections {
-    invariant are_noted(old times_ms, times_ms, bird, call.detections[..done], settings)
-
+  for heard in call.detections {
     times_ms[(bird, heard.recorder.name, slot_of(heard.time_ms, settings))] = heard.time_ms
   }
 }

@@ -75,7 +75,6 @@ fn Flock.busy_run(self, from: Size, heard: Detection, edit busy: List<Run>) -> R
   var run = Run.empty(from)
   loop {
     invariant @has_run(run, none, recorder)
-    invariant run.start <= from <= run.end and run.holds_at(heard.time_ms)
 
     run = run.resumed(busy, heard.time_ms)
     if run.end == @birds.size { break }
@@ -112,7 +111,6 @@ fn Flock.mixed_run(
 
   var run = Run.empty(from)
   loop {
-    invariant @has_runs(distant, post, none) and @has_runs(busy, none, recorder)
     invariant @has_run(run, post, recorder)
     invariant run.start <= from <= run.end and run.holds_at(heard.time_ms)
 

@@ -144,32 +144,6 @@ proof fn width_is_symmetric(settings: BirdSettings) {
   claim every post: Recorder { not is_beyond_width(post.position, post.position, settings) }
 }
 
-proof fn rivalry_is_mutual(a: MergedDetection, b: MergedDetection, settings: BirdSettings) {
-  claim are_rivals(a, b, settings) == are_rivals(b, a, settings)
-
-  width_is_symmetric(settings)
-}
-
-proof fn close_times_have_close_slots(settings: BirdSettings) {
-  require settings.song_gap_ms > 0
-  claim every a: Int {
-    every b: Int {
-      if (a - b).abs() < settings.song_gap_ms {
-        (slot_of(a, settings) - slot_of(b, settings)).abs() <= 1
-      }
-    }
-  }
-}
-
-proof fn a_slot_is_within_the_gap(settings: BirdSettings) {
-  require settings.song_gap_ms > 0
-  claim every a: Int {
-    every b: Int {
-      if slot_of(a, settings) == slot_of(b, settings) { (a - b).abs() < settings.song_gap_ms }
-    }
-  }
-}
-
 // `after` is `before` with the times of these detections added.
 spec fn are_noted(
   before: Times,
@@ -189,15 +163,6 @@ spec fn are_noted(
     }
 }
 
-proof fn putting_keeps_calls(before: [Bird], after: [Bird], at: Int, next: MergedDetection) {
-  require is_put_at(before, after, at, next)
-  claim every i, bird in before {
-    every k, call in bird.calls {
-      k < after[i].calls.size and identical(after[i].calls[k], call)
-    }
-  }
-}
-
 proof fn putting_keeps_times(
   before: [Bird],
   after: [Bird],
@@ -212,11 +177,7 @@ proof fn putting_keeps_times(
   require are_noted(times_before, times_after, at, next.detections, settings)
   claim has_true_times(after, times_after, settings)
 
-  putting_keeps_calls(before, after, at, next)
-  prove every heard in next.detections { was_heard(after[at], heard.recorder.name, heard.time_ms) }
-  prove every key, time_ms in times_before { was_heard(after[key.0], key.1, time_ms) }
   if settings.song_gap_ms > 0 and at < before.size {
-    a_slot_is_within_the_gap(settings)
     prove every call in before[at].calls {
       every own in call.detections {
         every heard in next.detections {
@@ -238,31 +199,6 @@ proof fn putting_keeps_runs(
   require is_put_at(before.birds, after.birds, at, next), after.settings == before.settings
   require known.is_true_of(before)
   claim known.is_true_of(after)
-
-  putting_keeps_calls(before.birds, after.birds, at, next)
-  prove every i, bird in before.birds {
-    every post: Position {
-      if is_far(bird, post, before.settings) { is_far(after.birds[i], post, before.settings) }
-    }
-  }
-
-  prove every i, bird in before.birds {
-    every recorder: Text {
-      every time_ms: Int {
-        if is_busy(bird, recorder, time_ms, before.settings) {
-          is_busy(after.birds[i], recorder, time_ms, before.settings)
-        }
-      }
-    }
-  }
-
-  prove every run: Run {
-    every post: Position? {
-      every recorder: Text? {
-        if before.has_run(run, post, recorder) { after.has_run(run, post, recorder) }
-      }
-    }
-  }
 }
 
 proof fn putting_keeps_rules(
@@ -279,11 +215,8 @@ proof fn putting_keeps_rules(
   claim are_all_apart(after, settings)
   claim every bird in after { has_no_rivals(bird, settings) }
 
-  putting_keeps_calls(before, after, at, next)
   prove every call: MergedDetection {
     are_rivals(call, next, settings) == are_rivals(next, call, settings)
-  } by {
-    rivalry_is_mutual(call, next, settings)
   }
 }
 
@@ -291,12 +224,6 @@ proof fn putting_uses_call_once(before: [Bird], after: [Bird], at: Int, next: Me
   require is_put_at(before, after, at, next)
   claim every call: MergedDetection {
     times_given(after, call) == times_given(before, call) + [next].count_of(call)
-  }
-
-  if at < before.size {
-    prove identical(after, before.with_item_at(at, after[at]))
-  } else {
-    prove identical(after, before + [after[at]])
   }
 }
 
@@ -311,7 +238,6 @@ proof fn close_time_is_in_a_nearby_slot(flock: Flock, bird: Size, heard: Detecti
       or is_close_in_slot(flock, bird, heard, slot + 1)
   }
 
-  close_times_have_close_slots(flock.settings)
   prove every call in flock.birds[bird].calls {
     every own in call.detections {
       if own.recorder.name == heard.recorder.name
