@@ -11,5 +11,5 @@ import grants
 import io
 
 part detections, matching, merging, counting, loading
-part rivalry, grouping, searching, census
+part rivalry, grouping, flock, searching, census
 part proofs/distance, proofs/merging, proofs/grouping

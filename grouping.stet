@@ -147,95 +147,6 @@ fn Grouping.add(edit self, next: MergedDetection, place_in_tally: Size) {
   proof putting_uses_call_once(before.birds, @flock.birds, at, next)
 }
 
-type Flock {
-  settings: BirdSettings,
-  // The birds of one species, oldest first.
-  birds: List<Bird> = [],
-  // Where each was first heard. This rules most birds out, and is much quicker to scan than they
-  // are.
-  first_posts: List<Position> = [],
-  times_ms: Times = Map(),
-}
-
-// The time of each detection, by bird, recorder and slot.
-type Times = Map<(Size, Text, i128), Int>
-
-// Gives the call to a bird, which is a new one if `at` is the number of birds.
-fn Flock.put(edit self, at: Size, call: MergedDetection, place_in_tally: Size) {
-  proved require @is_valid(), has_distinct_recorders(call)
-  proved require at == @birds.size
-    or (at < @birds.size and not has_rival(@birds[at], call, @settings))
-  claim @is_valid() and @settings == old @settings
-  claim is_put_at(old @birds, @birds, at, call)
-
-  spec before = @birds
-  post = call.post().position
-  if at == @birds.size {
-    @birds.push(Bird { calls: [call], started_at: place_in_tally, territory: [post] })
-    @first_posts.push(post)
-  } else {
-    @birds[at].calls.push(call)
-    if not @birds[at].has_post(post) { @birds[at].territory.push(post) }
-  }
-
-  prove is_put_at(before, @birds, at, call)
-  proof width_is_symmetric(@settings)
-  prove has_true_territory(@birds[at], @settings)
-  note_times(edit @times_ms, at, call, @settings)
-  proof putting_keeps_times(before, @birds, old @times_ms, @times_ms, at, call, @settings)
-}
-
-fn note_times(edit times_ms: Times, bird: Size, call: MergedDetection, settings: BirdSettings) {
-  proved require has_distinct_recorders(call)
-  claim are_noted(old times_ms, times_ms, bird, call.detections, settings)
-
-  if settings.song_gap_ms == 0 { return }
-  for heard in call.detections {
-    times_ms[(bird, heard.recorder.name, slot_of(heard.time_ms, settings))] = heard.time_ms
-  }
-}
-
-fn Bird.has_post(self, post: Position) -> Bool { @territory.any(own => own.key() == post.key()) }
-
-fn Flock.is_too_far(self, bird: Size, post: Position) -> Bool {
-  proved require @is_valid(), bird < @birds.size
-  claim result == is_far(@birds[bird], post, @settings)
-
-  if are_too_far_apart(@first_posts[bird], post, @settings) { return true }
-
-  // Its own posts were measured against each other when they joined.
-  if @birds[bird].has_post(post) { return false }
-  @birds[bird].territory.any(own => are_too_far_apart(own, post, @settings))
-}
-
-// Returns a time less than the song gap from the detection's, if its recorder heard the bird then.
-fn Flock.too_close_ms(self, bird: Size, heard: Detection) -> Int? {
-  proved require @is_valid(), bird < @birds.size
-  claim (result is not none) == is_busy(@birds[bird], heard.recorder.name, heard.time_ms, @settings)
-  claim if result is some(time_ms) {
-    was_heard(@birds[bird], heard.recorder.name, time_ms)
-      and (time_ms - heard.time_ms).abs() < @settings.song_gap_ms
-  }
-
-  if @settings.song_gap_ms == 0 { return none }
-  slot = slot_of(heard.time_ms, @settings)
-  proof close_time_is_in_a_nearby_slot(self, bird, heard)
-  for nearby in [slot, slot - 1, slot + 1] {
-    time_ms = @times_ms.get((bird, heard.recorder.name, nearby)) else continue
-    if are_too_close(time_ms, heard.time_ms, @settings) { return time_ms }
-  }
-
-  none
-}
-
-// Time is cut into slots that are one song gap long, so a recorder hears a bird at most once in
-// each.
-fn slot_of(time_ms: Int, settings: BirdSettings) -> i128 {
-  require settings.song_gap_ms > 0
-
-  time_ms.floor_div(settings.song_gap_ms)
-}
-
 pub spec fn times_given(birds: [Bird], call: MergedDetection) -> Int {
   birds.sum(bird => bird.calls.count_of(call))
 }

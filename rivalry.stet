@@ -15,11 +15,14 @@ pub data BirdSettings {
   least_calls: LeastCalls,
 }
 
+// Returns the species' own settings if it has any, and otherwise the usual ones.
 fn settings_for(
   species: Str,
   usual: BirdSettings,
   by_species: Map<Name, BirdSettings>,
 ) -> BirdSettings {
+  claim if by_species.get(species) is some(own) { result == own } else { result == usual }
+
   by_species.get(species) else usual
 }
 

@@ -71,6 +71,7 @@ spec fn has_true_times(birds: [Bird], times_ms: Times, settings: BirdSettings) -
     }
 }
 
+// `after` is `before` with the call added to the bird at `at`, which may be a new one.
 spec fn is_put_at(before: [Bird], after: [Bird], at: Int, call: MergedDetection) -> Bool {
   0 <= at <= before.size
     and after.size == max(before.size, at + 1)
@@ -93,6 +94,8 @@ spec fn turns_away(
     or (recorder is some(name) and is_busy(bird, name, time_ms, settings))
 }
 
+// Each bird in the run is too far from the post, or was busy at the recorder whenever the run
+// holds.
 spec fn Flock.has_run(self, run: Run, post: Position?, recorder: Text?) -> Bool {
   run.start <= run.end <= @birds.size
     and (recorder is not none
