@@ -1,5 +1,5 @@
 # Dawn Chorus Tally
-A Stet package that counts the birds in a survey by a grid of sound recorders, so that a call which several recorders heard is counted once.
+A Stet package that counts the birds in a survey by a grid of sound recorders, so that a call which several recorders heard is counted once. It can then estimate how many birds made those calls.
 
 ## Using it
 Add the package to your program with `stet add PATH_TO_THIS_FOLDER birds/chorus`, and put `may use files.read` under its entry in package.stet. That lets it read only the folders that you hand it. If your program has a `limits` block there, that has to allow the folder too, as in `may read survey`.
@@ -23,7 +23,7 @@ With a copy of demo/survey as the folder, that prints:
     Streamside: 1 BLACKBIRD
     Streamside: 1 WREN
 
-demo/main.stet also prints each call. Build it with `stet build demo/main.stet -o tmp/demo`, and run `tmp/demo demo/survey`.
+demo/main.stet also prints each call and each bird. Build it with `stet build demo/main.stet -o tmp/demo`, and run `tmp/demo demo/survey`.
 
 | Setting | Meaning |
 |-|-|
@@ -34,10 +34,40 @@ demo/main.stet also prints each call. Build it with `stet build demo/main.stet -
 | In a tally | What it holds |
 |-|-|
 | `merged` | The calls, in order of time. Each has `species()`, `time_ms()`, `site()`, the names of its `recorders()`, and its `detections`. |
-| `counts`, `count(site, species)` | The number of calls for each site and species. These are calls and not birds, so a wren that sings twice counts twice. |
+| `counts`, `count(site, species)` | The number of calls for each site and species. These are calls and not birds, so a wren that sings twice counts twice. `census` counts the birds. |
 | `set_aside` | The detections below the floor. |
 
 `tally` reads no files, so you can filter the detections first, or build your own from another format. It tells recorders apart by name.
+
+## Counting birds
+`census` groups a tally's calls into birds. Give it the usual settings, and then those of any species that has its own. Add this to the `main` above:
+
+```stet
+  usual = chorus.BirdSettings { territory_width_m: 100, song_gap_ms: 2000, least_calls: 2 }
+  cuckoo = chorus.BirdSettings { ..usual, territory_width_m: 500 }
+  census = chorus.census(tally, usual, Map.of_pairs([("CUCKOO", cuckoo)]))
+  for (site, species), birds in census.counts { Console.print("{site}: {birds} {species}") }
+```
+
+The five calls turn out to be two counted birds, and a blackbird that's doubtful because it called only once:
+
+    Oak Wood: 1 ROBIN
+    Oak Wood: 1 WREN
+
+**This is an estimate.** Neighbours that never sing together may be taken for one bird, and a wanderer for two. A bird's calls needn't all be its own.
+
+| Setting | Meaning |
+|-|-|
+| `territory_width_m` | The greatest distance between two posts of one bird. A call's *post* is the recorder that gives the call its site. |
+| `song_gap_ms` | The least time between two songs of one bird, in whole milliseconds. |
+| `least_calls` | How many calls a bird needs to be counted. One with fewer is doubtful, which keeps stray false detections out of the counts. |
+
+| In a census | What it holds |
+|-|-|
+| `counted`, `doubtful` | The birds, oldest first. Each has `species()`, its `calls` in the tally's order, the names of its `posts()`, and `site()`. That's the site with the most of its calls, and a tie goes to the name that sorts first. |
+| `counts`, `count(site, species)` | The number of counted birds for each site and species. |
+
+Settings for a species that wasn't heard do nothing, so check how you've spelled its code.
 
 ## A survey folder
 recorders.csv lists the recorders. Positions are in metres on a flat map, and a clock error of 15 means that the clock is within 15 ms of the truth, either way.
@@ -74,8 +104,19 @@ No grouping is always right. This one needn't give the fewest calls, and a poor 
 
 A million detections from 400 recorders take about 2 s and 260 MB to load, tally and print. Poor clocks make that a few times slower, but a recorder is never tried twice against one call, so the time grows no faster than the calls times the recorders. If your own detections give one name several positions or clock errors, each counts as a recorder in that.
 
+## How calls are grouped into birds
+Two calls of one species are *rivals* if either of these is so:
+- Their posts are further apart than the territory width, to the nearest millimetre.
+- Some recorder has a detection in each, and those two times differ by less than the song gap. It needn't be either call's post. Both times come from one clock, so its error plays no part.
+
+Calls are taken in the tally's order. Each joins the oldest bird of its species in which it has no rival, or else starts a new one, and the oldest is the one that was started first. Detections that were set aside play no part.
+
+If a clock is stuck, the calls of a species that it heard then are all rivals, unless the song gap is 0. So each goes to a different bird. Leave that recorder's detections out before you tally, since it can also split the birds that its neighbours heard.
+
+With a million detections from 400 recorders, a census takes 0.5 to 3.5 s, even if one bird sang every call or a clock is stuck. It can take 10 s or more if a recorder hears thousands of calls in each song gap, at different times, as it may when the gap is hours long.
+
 ## Testing your program
-A test in a .tests file that says `with chorus` gets a disk in memory with three surveys: surveys/pair, surveys/line and surveys/two_sites. chorus.fakes says what's in each, and has `write_fake_survey` for making your own.
+A test in a .tests file that says `with chorus` gets a disk in memory with four surveys: surveys/pair, surveys/line, surveys/two_sites and surveys/two_wrens, in which two wrens share a post. chorus.fakes says what's in each, and has `write_fake_survey` for making your own.
 
 ```stet
 test "the wren is counted once" with chorus {
@@ -97,6 +138,15 @@ For any detections and settings given to `tally`:
 - No site or species in the counts has an invisible character.
 - The distance that those rules use is within 0.501 mm of the straight line between the two positions, worked out in floats, for recorders up to 10,000 km apart. Any that are further apart than that from east to west, or from north to south, are never taken to be nearer than 10,000 km, less a millimetre.
 
+For any tally and settings given to `census`:
+- Each call belongs to exactly one bird, counted or doubtful. None is made up.
+- A bird's calls are all of its `species()`, and no two of them are rivals, as defined above, by that species' settings.
+- Two birds of one species are left apart only if a call of one is a rival of a call of the other. That doesn't promise the fewest possible birds.
+- A bird is counted if it has at least its species' least calls, and is doubtful otherwise.
+- A bird's `site()` is the one that has the most of its calls, and of those the first by name. Its `posts()` are exactly those of its calls, each once and in order of name.
+- Each count is the number of counted birds of that species at that site, and the counts add up to the number of counted birds. They're in order of site and then of species, none is 0, and no name in them has an invisible character.
+- There are never more birds than calls, and each species that called has a bird, counted or doubtful.
+
 For any folder given to `load`:
 - It does nothing to files but list and read them through the folder handle that it's given.
 - If it returns a survey, it has read every detection file that the folder lists, and exactly one for each recorder.
@@ -112,7 +162,9 @@ Those proofs start from the rows that Stet's CSV library finds in a file's text,
 - That a distance of whole millimetres comes out exact.
 - That poor clocks add no more than 1% to the count in a simulated grid. In other surveys they can add more.
 - That merging stays fast when clocks are poor or stuck.
+- That a census takes the calls in the tally's order and gives each to the oldest bird that it can, and the order of its birds and of their calls. It's compared with a plain version, in generated surveys.
+- That a census stays fast when one bird sang every call or a clock is stuck, and that it finds the true number in a simulated wood whose territories are far apart.
 - That the order of the input makes no difference, and how a tie is broken between two recorders that share a name.
 
 ## What's checked as it runs
-Names can't be blank or have an invisible character, positions have to be finite and confidences have to be from 0 to 1. Clock errors and the hearing range can't be negative, and the speed of sound has to be above 0. `load` fails on a file that breaks one of those rules, and your own code panics if it builds such a value.
+Names can't be blank or have an invisible character, positions have to be finite and confidences have to be from 0 to 1. Clock errors and the hearing range can't be negative, and the speed of sound has to be above 0. The territory width and the song gap can't be negative, the least calls has to be 1 or more, and a species that has its own settings is named by the same rules as any other. `load` fails on a file that breaks one of those rules, and your own code panics if it builds such a value.

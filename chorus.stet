@@ -1,5 +1,6 @@
 // Counts the birds in a survey by a grid of sound recorders, so that a call which several
-// recorders heard is counted once.
+// recorders heard is counted once. `load` reads a survey, `tally` counts its calls, and `census`
+// estimates how many birds made them.
 
 pub module
 
