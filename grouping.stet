@@ -49,6 +49,8 @@ pub fn Bird.site(self) -> Str {
     by_site.increment(call.site())
   }
 
+  // This keeps the proof of the next line short.
+  prove every site: Text { (by_site.get(site) else 0) >= 0 }
   best = @calls.min_by(call => (-(by_site.get(call.site()) else 0), call.site()))
     else panic("a bird has a call")
   best.site()

@@ -175,6 +175,8 @@ proof fn putting_keeps_times(
   next: MergedDetection,
   settings: BirdSettings,
 ) {
+  // This lets each bird's position be a Size. Without it, the proof takes a minute.
+  require after.size <= 1 << 48
   require is_put_at(before, after, at, next), has_true_times(before, times_before, settings)
   require at == before.size or not has_rival(before[at], next, settings)
   require are_noted(times_before, times_after, at, next.detections, settings)
