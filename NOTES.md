@@ -1,7 +1,7 @@
 # Notes
 
 ## Open questions about the spec
-None.
+- May two recorders be given one file? The ticket doesn't say. It would count each row twice, against rule 1, so it's refused.
 
 ## Rules that must always hold
 1. No detection is lost or used twice. One below the confidence floor is set aside, and any other is in exactly one merged detection.
@@ -16,6 +16,8 @@ None.
 10. A bird has one species, and no two of its calls are rivals. Two calls of one species are rivals if their posts are further apart than the territory width, or if one recorder heard them less than the song gap apart. A call's post is the recorder that gives it its site.
 11. Two birds of one species are left apart only if a call of one is a rival of a call of the other.
 12. Counting birds leaves the tally as it was.
+13. A recorder's detections give the same calls and birds, whatever its file is called.
+14. Each recorder has one file, which is the one that recorders.csv gives it, or else the one that's named after it. No path is read for two recorders.
 
 ## Other rules
 - A clock error is a bound, and no time is ever shifted. So a known offset has to be taken out of the files first.
@@ -25,5 +27,8 @@ None.
 - Calls with the same time and species are listed oldest first, and a call's detections are in the order in which they were taken.
 - Two identical rows in one file are two calls.
 - A name is blank if it has only ordinary spaces, U+200C and U+200D. One that has only an invisible character, such as a no-break space, is refused for having that.
+- Paths are put in order by their bytes, as whole texts, so card1.csv comes before card1/a.csv, and card10 before card2.
+- A file that's given to one recorder is never taken for another's, even if it's named after that one.
+- A given file that isn't there is reported ahead of a file that no recorder uses, since one misspelled path causes both.
 - A file of zero bytes is refused, since it may be a copy that failed.
 - If a caller gives two recorders one name, they're one clock for the song gap, and one name among a bird's posts. The territory width is still measured from where each of them stands.
