@@ -1,4 +1,5 @@
-// Reads a survey folder, which has recorders.csv and a NAME.csv for each recorder.
+// Reads a survey folder, which has recorders.csv and a file for each recorder. That's NAME.csv,
+// unless recorders.csv gives the recorder another.
 
 part of chorus
 
@@ -7,11 +8,11 @@ const recorders_file = "recorders.csv"
 pub data Survey {
   // In the order of recorders.csv, including any that heard nothing.
   recorders: List<Frozen<Recorder>>,
-  // In order of file name, and then of line.
+  // In order of their file's path, and then of line.
   detections: List<Detection>,
 }
 
-// `file` is a name in the survey folder.
+// `file` is a path from the survey folder.
 pub data SurveyError { file: Text, problem: Problem }
 
 pub type Problem =
@@ -21,6 +22,7 @@ pub type Problem =
   | unknown_recorder(recorder: Text)
   | second_file(recorder: Text)
   | no_file(recorder: Text)
+  | shared_file(first_recorder: Text, second_recorder: Text)
 
 SurveyError is Shown {
   fn text(self) -> Text {
@@ -31,6 +33,7 @@ SurveyError is Shown {
       :unknown_recorder(name) => "{recorders_file} has no recorder named {name}"
       :second_file(name) => "recorder {name} already has a detection file"
       :no_file(name) => "recorder {name} has no detection file, which would be {name}.csv"
+      :shared_file(first, second) => "recorders {first} and {second} can't share a file"
     }
 
     "{@file}: {reason}"
@@ -45,12 +48,17 @@ data RecorderRow {
   x_m: Coordinate,
   y_m: Coordinate,
   clock_error_ms: ClockErrorMs,
+  file: Text? = none,
 }
 
 data DetectionRow { species: Name, time_ms: Int, confidence: Confidence }
 
 RecorderRow is csv.Csv
 DetectionRow is csv.Csv
+
+// A recorder, and the file that it's given. That's kept out of Recorder, so that no call or bird
+// can depend on it.
+data Listed { recorder: Frozen<Recorder>, file: Text? }
 
 // Reads the whole survey, or fails. Nothing is skipped, since that would quietly lower the counts.
 pub fn load(folder: grants.Readable) -> Survey fails SurveyError | io.Error uses files.read {
@@ -60,18 +68,20 @@ pub fn load(folder: grants.Readable) -> Survey fails SurveyError | io.Error uses
 
   // The survey has all that was read from its files, and nothing else.
   claim if succeeds {
-    last read_recorders returned listed and identical(result.recorders, listed.values())
+    last read_recorders returned listed
+      and identical(result.recorders, listed.values().map(entry => entry.recorder))
   }
 
   claim if succeeds {
     identical(result.detections, read_detections.calls.flat_map(call => call.result else []))
   }
 
-  // A file's rows go to the recorder that it's named after, which is never given a second file.
+  // A file's rows go to the recorder whose file it is, which never gets a second one.
   claim before read_detections(_, file, recorder) {
-    recorder_name_of(file) == recorder.name
-      and last read_recorders returned listed
-      and identical(listed.get(recorder.name), recorder)
+    last read_recorders returned listed
+      and listed.get(recorder.name) is some(entry)
+      and identical(entry.recorder, recorder)
+      and is_file_of(entry, file)
   }
 
   claim before read_detections(_, _, recorder) { not has_been_read(recorder.name) }
@@ -83,64 +93,96 @@ pub fn load(folder: grants.Readable) -> Survey fails SurveyError | io.Error uses
 
   claim if succeeds {
     any grants.Readable.list_names(_, subfolder) returned files {
-      subfolder == "." and are_all_read(files)
+      subfolder == "." and last read_recorders returned listed and are_all_read(files, listed)
     }
   }
 
-  recorders = read_recorders(folder)
+  listed = read_recorders(folder)
+  given = given_files(listed)
+  files = files_to_read(folder.list_names("."), given.keys())
   var detections = List<Detection>(), have_files = Set<Text>()
-  files = folder.list_names(".")
-  for done, file in files {
+  for file in files {
     invariant identical(detections, read_detections.calls.flat_map(call => call.result else []))
-    invariant are_all_read(files[..done])
     invariant every name: Text { have_files.has(name) == has_been_read(name) }
 
-    name = recorder_name_of(file) else continue
-    recorder = recorders.get(name) else fail SurveyError { file, problem: :unknown_recorder(name) }
-    if have_files.has(name) { fail SurveyError { file, problem: :second_file(name) } }
+    name = given.get(file) else recorder_name_of(file) else continue
+    entry = listed.get(name) else fail SurveyError { file, problem: :unknown_recorder(name) }
+    if have_files.has(name) or (entry.file is some(own) and own != file) {
+      fail SurveyError { file, problem: :second_file(name) }
+    }
+
     have_files.add(name)
-    detections.append(read_detections(folder, file, recorder))
+    detections.append(read_detections(folder, file, entry.recorder))
   }
 
   // A card that was never copied mustn't look like a recorder that heard no birds.
-  for name, _ in recorders {
-    if not have_files.has(name) {
-      fail SurveyError { file: recorders_file, problem: :no_file(name) }
+  for name, _ in listed {
+    if have_files.has(name) { continue }
+    file = "{name}.csv"
+    if given.get(file) is some(other) {
+      fail SurveyError { file, problem: :shared_file(other, name) }
     }
+
+    fail SurveyError { file: recorders_file, problem: :no_file(name) }
   }
 
-  Survey { recorders: recorders.values(), detections }
+  Survey { recorders: listed.values().map(entry => entry.recorder), detections }
 }
 
-fn read_recorders(folder: grants.Readable) -> Map<Text, Frozen<Recorder>> {
+fn read_recorders(folder: grants.Readable) -> Map<Text, Listed> {
   claim if succeeds {
-    every name, recorder in result { recorder.name == name }
+    every name, entry in result { entry.recorder.name == name }
   }
 
   claim if succeeds {
     any read_rows<RecorderRow>(_, file) returned rows {
-      file == recorders_file and identical(result.values().map(r => r.as_row()), rows)
+      file == recorders_file and identical(result.values().map(entry => entry.as_row()), rows)
     }
   }
 
-  var recorders = Map<Text, Frozen<Recorder>>()
+  var listed = Map<Text, Listed>()
   rows = read_rows<RecorderRow>(folder, recorders_file)
   for done, row in rows {
-    invariant identical(recorders.values().map(r => r.as_row()), rows[..done])
+    invariant identical(listed.values().map(entry => entry.as_row()), rows[..done])
 
-    if recorders.has(row.recorder) {
+    if listed.has(row.recorder) {
       fail SurveyError { file: recorders_file, problem: :listed_twice(row.recorder) }
     }
 
-    recorders[row.recorder] = Frozen.of(Recorder {
+    recorder = Frozen.of(Recorder {
       name: row.recorder,
       site: row.site,
       position: Position { x: row.x_m, y: row.y_m },
       clock_error_ms: row.clock_error_ms,
     })
+
+    listed[row.recorder] = Listed { recorder, file: row.file }
   }
 
-  recorders
+  listed
+}
+
+// Returns each file that a recorder is given, with that recorder's name.
+fn given_files(listed: Map<Text, Listed>) -> Map<Text, Text> {
+  var given = Map<Text, Text>()
+  for name, entry in listed {
+    file = entry.file else continue
+    if given.get(file) is some(other) {
+      fail SurveyError { file, problem: :shared_file(other, name) }
+    }
+
+    given[file] = name
+  }
+
+  given
+}
+
+// Returns the given files and the other detection files at the top of the folder, in order of path.
+// A subfolder that has a given file isn't one of those, even if its name ends in .csv.
+fn files_to_read(top_names: [Text], given: [Text]) -> List<Text> {
+  used = Set.of(given.map(file => copy file.cut('/').0))
+  others = top_names.filter(name => recorder_name_of(name) is not none and not used.has(name))
+  (others + given).sorted()
 }
 
 fn read_detections(
@@ -181,20 +223,20 @@ fn recorder_name_of(file: Str) -> Str? {
 // `trim_cells` doesn't allow spaces around a quoted cell. `csv.decode_with` could, but it limits a
 // row's size, so the text is repaired first.
 const spaced_quotes = csv.Leniency { trim_around_quotes: true }
-const trimmed_cells = csv.RecordOptions { trim_cells: true }
+const row_options = csv.RecordOptions { trim_cells: true, allow_missing: ["file"] }
 
 fn read_rows<Row: csv.Csv + Owned>(folder: grants.Readable, file: Str) -> List<Row> {
   // The claims about a survey's rows stop here, and take the CSV library's answer as given.
   claim if succeeds {
     any grants.Readable.read_text(_, name, _) returned text {
       name == file
-        and csv.decode<Row>(csv.repair(text, ',', spaced_quotes), ',', trimmed_cells) returns rows
+        and csv.decode<Row>(csv.repair(text, ',', spaced_quotes), ',', row_options) returns rows
         and identical(result, rows)
     }
   }
 
   text = folder.read_text(file)
-  csv.decode<Row>(csv.repair(text, ',', spaced_quotes), ',', trimmed_cells) catch error {
+  csv.decode<Row>(csv.repair(text, ',', spaced_quotes), ',', row_options) catch error {
     problem: Problem = match error {
       csv.ParseError(parse) => :bad_csv(parse)
       csv.RecordError(record) => :bad_cell(record)
@@ -210,13 +252,21 @@ spec fn Detection.as_row(self) -> DetectionRow {
   DetectionRow { species: @species, time_ms: @time_ms, confidence: @confidence }
 }
 
-spec fn Recorder.as_row(self) -> RecorderRow {
+spec fn Listed.as_row(self) -> RecorderRow {
   RecorderRow {
-    recorder: @name,
-    site: @site,
-    x_m: @position.x,
-    y_m: @position.y,
-    clock_error_ms: @clock_error_ms,
+    recorder: @recorder.name,
+    site: @recorder.site,
+    x_m: @recorder.position.x,
+    y_m: @recorder.position.y,
+    clock_error_ms: @recorder.clock_error_ms,
+    file: @file,
+  }
+}
+
+spec fn is_file_of(entry: Listed, file: Str) -> Bool {
+  match entry.file {
+    some(given) => file == given
+    none => recorder_name_of(file) == entry.recorder.name
   }
 }
 
@@ -231,8 +281,17 @@ spec fn has_been_read(recorder_name: Str) -> Bool {
   any read_detections(_, _, recorder) returned _ { recorder.name == recorder_name }
 }
 
-spec fn are_all_read(files: [Text]) -> Bool {
+spec fn are_all_read(files: [Text], listed: Map<Text, Listed>) -> Bool {
   every file in files {
-    not is_detection_file(file) or read_detections(file: file) returned _
+    not is_detection_file(file)
+      or read_detections(file: file) returned _
+      or has_given_file(file, listed)
+  }
+}
+
+// A given file is somewhere in this subfolder.
+spec fn has_given_file(subfolder: Str, listed: Map<Text, Listed>) -> Bool {
+  any _, entry in listed {
+    entry.file is some(file) and file.cut('/') is (top, some(_)) and top == subfolder
   }
 }

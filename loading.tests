@@ -410,3 +410,128 @@ test "a failing disk gives the whole survey or an error" {
     expect rows == all_rows
   })
 }
+
+// The rest of this file is about the column `file`.
+
+const loud = "{detections_header}WREN,1000,0.9\n"
+const faint = "{detections_header}WREN,1100,0.6\n"
+
+// Replaces the survey with one in which a and b have these cells.
+fn give_files(a_cell: Str, b_cell: Str, files: [(Str, Str)]) {
+  io.remove_tree("survey")
+  Fs.write_file(
+    "survey/recorders.csv",
+    "recorder,site,x_m,y_m,clock_error_ms,file\na,oak,0,0,10,{a_cell}\nb,ash,60,0,10,{b_cell}\n",
+  )
+  for (path, text) in files { Fs.write_file("survey/{path}", text) }
+}
+
+fn is_one_wren_in(site: Str) -> Bool {
+  counted = tally(loaded().detections, usual)
+  counted.merged.map(call => call.recorders().join("+")) == ["a+b"]
+    and counted.counts.keys() == [(copy site, "WREN")]
+    and counted.count(site, "WREN") == 1
+}
+
+test "a recorder that's given a file needs none named after it" {
+  give_files("SMM0412.csv", each("", " \t", "\"\""), [("SMM0412.csv", loud), ("b.csv", faint)])
+  expect is_one_wren_in("oak")
+}
+
+test "each card can have its own folder, whose other files are left alone" {
+  give_files("card1/data.csv", "card2/data.csv", [
+    ("card1/data.csv", loud),
+    ("card1/summary.csv", "battery,low\n"),
+    ("card2/data.csv", faint),
+  ])
+  expect is_one_wren_in("oak")
+}
+
+test "two recorders can be given each other's files" {
+  give_files("b.csv", "a.csv", [("a.csv", loud), ("b.csv", faint)])
+  expect is_one_wren_in("ash")
+}
+
+test "a .csv file at the top that no recorder uses is still refused" {
+  own = each("SMM0412.csv", "z/a.csv")
+  (extra, message) = each(
+    ("a.csv", "a.csv: recorder a already has a detection file"),
+    ("SMM0413.csv", "SMM0413.csv: recorders.csv has no recorder named SMM0413"),
+    ("old.csv/a.csv", "old.csv: recorders.csv has no recorder named old"),
+  )
+
+  give_files(own, "", [(own, loud), ("b.csv", faint), (extra, detections_header)])
+  expect refusal() == message
+}
+
+test "spaces around a path are ignored, and the error for a bad row gives the path" {
+  path = "may 1/card1/log.txt"
+  cell = each(" {path} ", "\t{path}\t", " \"{path}\" ")
+  give_files(cell, "", [(path, loud), ("b.csv", faint)])
+  expect is_one_wren_in("oak")
+
+  Fs.write_file("survey/{path}", "{loud}WREN,soon,0.9\n")
+  expect refusal() == "may 1/card1/log.txt: time_ms: must be a whole number, on line 3"
+}
+
+test "detections are in order of their file's path, and recorders in the order of the list" {
+  (later, earlier) =
+    each(("z.csv", "card2/data.csv"), ("card1/a.csv", "card1.csv"), ("card2/a.csv", "card10/a.csv"))
+
+  give_files(later, earlier, [(later, loud), (earlier, faint)])
+  expect loaded().recorders.map(recorder => recorder.name) == ["a", "b"]
+  expect rows_loaded() == ["b WREN 1100 0.6", "a WREN 1000 0.9"]
+}
+
+test "a given file can be called anything, and so can its folder" {
+  path = each(
+    "a.csv",
+    "b.CSV",
+    "LOG",
+    ".hidden.csv",
+    ".card/a",
+    "card/recorders.csv",
+    "card/b.csv",
+    "card.csv/data.csv",
+    "a.csv/data.csv",
+    "..a/b..",
+    "Forêt/5\u{202f}am",
+    "card\\1.csv",
+  )
+
+  give_files(path, "", [(path, loud), ("b.csv", faint)])
+  expect is_one_wren_in("oak")
+}
+
+test "a recorder that's given a file can have a name that no file could be named after" {
+  name = each("recorders", ".c", "../outside")
+  give_files("", "", [("log", loud)])
+  Fs.write_file("survey/recorders.csv", "file,{recorders_header}log,{name},oak,0,0,0\n")
+  expect rows_loaded() == ["{name} WREN 1000 0.9"]
+}
+
+test "two recorders can't share a file, since its rows would be counted twice" {
+  (a_cell, b_cell) = each(("log", "log"), ("card/x.csv", " card/x.csv"), ("b.csv", ""))
+  give_files(a_cell, b_cell, [(a_cell, loud)])
+  expect refusal() == "{a_cell}: recorders a and b can't share a file"
+}
+
+test "a given file isn't also taken for the recorder that it's named after" {
+  give_files("b.CSV", "", [("b.CSV", loud)])
+  expect loaded() fails SurveyError { problem: :no_file("b"), .. }
+}
+
+test "the list itself isn't a detection file" {
+  give_files("recorders.csv", "", [("b.csv", faint)])
+  expect loaded() fails SurveyError { file: "recorders.csv", problem: :bad_cell(_) }
+}
+
+test "only the list's column that's headed exactly `file` gives a file" {
+  heading = each("File", "files", "file name")
+  Fs.write_file(
+    "survey/recorders.csv",
+    "{heading},{recorders_header}b.csv,a,ash,0,0,0\na.csv,b,oak,1,1,0\n",
+  )
+  Fs.write_file("survey/b.csv", "file,{detections_header}dawn.wav,WREN,1000,1\n")
+  expect rows_loaded() == all_rows
+}
