@@ -22,6 +22,8 @@ pub type Problem =
   | unknown_recorder(recorder: Text)
   | second_file(recorder: Text)
   | no_file(recorder: Text)
+  | bad_path(recorder: Text)
+  | missing_file(recorder: Text)
   | shared_file(first_recorder: Text, second_recorder: Text)
 
 SurveyError is Shown {
@@ -33,6 +35,9 @@ SurveyError is Shown {
       :unknown_recorder(name) => "{recorders_file} has no recorder named {name}"
       :second_file(name) => "recorder {name} already has a detection file"
       :no_file(name) => "recorder {name} has no detection file, which would be {name}.csv"
+      :bad_path(name) =>
+        "recorder {name} needs a path from the survey folder, with no part that's empty, . or .."
+      :missing_file(name) => "recorder {name} is given this file, but it isn't there"
       :shared_file(first, second) => "recorders {first} and {second} can't share a file"
     }
 
@@ -62,8 +67,13 @@ data Listed { recorder: Frozen<Recorder>, file: Text? }
 
 // Reads the whole survey, or fails. Nothing is skipped, since that would quietly lower the counts.
 pub fn load(folder: grants.Readable) -> Survey fails SurveyError | io.Error uses files.read {
-  claim never uses files except [grants.Readable.list_names, grants.Readable.read_text]
+  claim never uses files except [
+    grants.Readable.list_names,
+    grants.Readable.stat,
+    grants.Readable.read_text,
+  ]
   claim before grants.Readable.list_names(place, _) { identical(place, folder) }
+  claim before grants.Readable.stat(place, _) { identical(place, folder) }
   claim before grants.Readable.read_text(place, _, _) { identical(place, folder) }
 
   // The survey has all that was read from its files, and nothing else.
@@ -100,6 +110,8 @@ pub fn load(folder: grants.Readable) -> Survey fails SurveyError | io.Error uses
   listed = read_recorders(folder)
   given = given_files(listed)
   files = files_to_read(folder.list_names("."), given.keys())
+  if not given.is_empty() { check_files(folder, files, given) }
+
   var detections = List<Detection>(), have_files = Set<Text>()
   for file in files {
     invariant identical(detections, read_detections.calls.flat_map(call => call.result else []))
@@ -167,6 +179,7 @@ fn given_files(listed: Map<Text, Listed>) -> Map<Text, Text> {
   var given = Map<Text, Text>()
   for name, entry in listed {
     file = entry.file else continue
+    if not is_plain_path(file) { fail SurveyError { file, problem: :bad_path(name) } }
     if given.get(file) is some(other) {
       fail SurveyError { file, problem: :shared_file(other, name) }
     }
@@ -177,12 +190,33 @@ fn given_files(listed: Map<Text, Listed>) -> Map<Text, Text> {
   given
 }
 
+// The folder's handle refuses any other path too, but can't say which recorder it was for.
+fn is_plain_path(path: Str) -> Bool {
+  not path.has('\0') and path.split('/').all(name => name != "" and name != "." and name != "..")
+}
+
 // Returns the given files and the other detection files at the top of the folder, in order of path.
 // A subfolder that has a given file isn't one of those, even if its name ends in .csv.
 fn files_to_read(top_names: [Text], given: [Text]) -> List<Text> {
   used = Set.of(given.map(file => copy file.cut('/').0))
   others = top_names.filter(name => recorder_name_of(name) is not none and not used.has(name))
   (others + given).sorted()
+}
+
+// Fails if a given file isn't there.
+fn check_files(folder: grants.Readable, files: [Text], given: Map<Text, Text>) {
+  for file in files {
+    name = given.get(file) else continue
+    if stat_of_file(folder, file) is none {
+      fail SurveyError { file, problem: :missing_file(name) }
+    }
+  }
+}
+
+// Returns none if there's nothing at the path, or only a folder.
+fn stat_of_file(folder: grants.Readable, path: Str) -> io.Stat? {
+  found = folder.stat(path) catch io.Error { reason: :not_folder, .. } { return none }
+  if found?.kind == :folder { none } else { found }
 }
 
 fn read_detections(

@@ -535,3 +535,61 @@ test "only the list's column that's headed exactly `file` gives a file" {
   Fs.write_file("survey/b.csv", "file,{detections_header}dawn.wav,WREN,1000,1\n")
   expect rows_loaded() == all_rows
 }
+
+test "a given file that isn't there is refused, with its recorder and its path" {
+  // There's no card1, or it's a folder or a file, or the path is a folder's. A file that's named
+  // after the recorder doesn't stand in for it.
+  other = each("notes.txt", "card1/data.csv", "card1", "card1/gone.csv/data.csv", "a.csv")
+  give_files("card1/gone.csv", "", [("b.csv", faint), (other, loud)])
+  expect refusal() == "card1/gone.csv: recorder a is given this file, but it isn't there"
+}
+
+test "a misspelled path is reported ahead of the file that it leaves unused" {
+  give_files("SMM0421.csv", "", [("SMM0412.csv", loud), ("b.csv", faint)])
+  expect loaded() fails SurveyError { file: "SMM0421.csv", problem: :missing_file("a") }
+}
+
+test "a path can't lead out of the folder, or be a second way to write another" {
+  path = each(
+    "../outside.csv",
+    "card/../../outside.csv",
+    "/here/outside.csv",
+    "./b.csv",
+    "card/../b.csv",
+    "card//x",
+    "card/x/",
+    ".",
+    "card/x\u{0}",
+  )
+
+  give_files(path, "", [("b.csv", faint), ("card/x", loud)])
+  expect refusal()
+    == "{path}: recorder a needs a path from the survey folder, with no part that's empty, . or .."
+}
+
+test "a given path can't follow a link out of the folder" {
+  give_files(each("link", "up/outside.csv"), "", [("b.csv", faint)])
+  file_details.make_symlink("../outside.csv", "survey/link")
+  file_details.make_symlink("..", "survey/up")
+  expect loaded() fails io.Error { reason: :denied, .. }
+}
+
+test "a given file that can't be read isn't said to be missing" {
+  give_files("card/x", "", [("card/x", loud), ("b.csv", faint)])
+  Fs.denied = ["survey/card/x"]
+  expect loaded() fails io.Error { reason: :denied, .. }
+}
+
+test "a handle for just the survey's files is enough" {
+  give_files("card/x", "", [("card/x", loud), ("b.csv", faint)])
+  folder = grants.readable_files("survey", ["recorders.csv", "b.csv", "card/x"], 1000)
+  expect load(folder) == loaded()
+}
+
+test "a failing disk gives all of the given files or an error" {
+  give_files("card/x", "", [("card/x", loud), ("b.csv", faint)])
+  simulate(() => {
+    rows = rows_loaded() catch io.Error(_) { return }
+    expect rows == ["b WREN 1100 0.6", "a WREN 1000 0.9"]
+  })
+}
