@@ -2,6 +2,7 @@
 
 ## Open questions about the spec
 - May two recorders be given one file? The ticket doesn't say. It would count each row twice, against rule 1, so it's refused.
+- Should a symbolic link to another recorder's file be refused too? It's taken for a file of its own, as a copy is, and so its rows count for both recorders. A survey that gives no files has always loaded that way, and the folder's handle can't say where a link leads.
 
 ## Rules that must always hold
 1. No detection is lost or used twice. One below the confidence floor is set aside, and any other is in exactly one merged detection.
@@ -29,6 +30,7 @@
 - A name is blank if it has only ordinary spaces, U+200C and U+200D. One that has only an invisible character, such as a no-break space, is refused for having that.
 - Paths are put in order by their bytes, as whole texts, so card1.csv comes before card1/a.csv, and card10 before card2.
 - A file that's given to one recorder is never taken for another's, even if it's named after that one.
+- If any recorder is given a file, two paths that lead to one file are refused. That covers two spellings on a disk that ignores case, a linked folder and a hard link.
 - A given file that isn't there is reported ahead of a file that no recorder uses, since one misspelled path causes both.
 - A file of zero bytes is refused, since it may be a copy that failed.
 - If a caller gives two recorders one name, they're one clock for the song gap, and one name among a bird's posts. The territory width is still measured from where each of them stands.

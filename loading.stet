@@ -25,6 +25,7 @@ pub type Problem =
   | bad_path(recorder: Text)
   | missing_file(recorder: Text)
   | shared_file(first_recorder: Text, second_recorder: Text)
+  | same_file(other_path: Text)
 
 SurveyError is Shown {
   fn text(self) -> Text {
@@ -39,6 +40,7 @@ SurveyError is Shown {
         "recorder {name} needs a path from the survey folder, with no part that's empty, . or .."
       :missing_file(name) => "recorder {name} is given this file, but it isn't there"
       :shared_file(first, second) => "recorders {first} and {second} can't share a file"
+      :same_file(other) => "this is the same file as {other}, so its rows would be counted twice"
     }
 
     "{@file}: {reason}"
@@ -203,11 +205,16 @@ fn files_to_read(top_names: [Text], given: [Text]) -> List<Text> {
   (others + given).sorted()
 }
 
-// Fails if a given file isn't there.
+// Fails if a given file isn't there, or if two paths lead to one file, as a.csv and A.csv do on a
+// disk that ignores case.
 fn check_files(folder: grants.Readable, files: [Text], given: Map<Text, Text>) {
+  var seen = Map<(Int, Int), Text>()
   for file in files {
-    name = given.get(file) else continue
-    if stat_of_file(folder, file) is none {
+    if stat_of_file(folder, file) is some(stat) {
+      id = (stat.device, stat.inode)
+      if seen.get(id) is some(other) { fail SurveyError { file, problem: :same_file(other) } }
+      seen[id] = file
+    } else if given.get(file) is some(name) {
       fail SurveyError { file, problem: :missing_file(name) }
     }
   }

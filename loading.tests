@@ -593,3 +593,41 @@ test "a failing disk gives all of the given files or an error" {
     expect rows == ["b WREN 1100 0.6", "a WREN 1000 0.9"]
   })
 }
+
+test "on a disk that ignores case, one file can't be read under two spellings" {
+  Fs.ignores_case = true
+  (first, b_cell, second) = each(
+    ("Card/x", "card/x", "card/x"),
+    ("B.csv", "", "b.csv"),
+    ("fore\u{302}t/x", "for\u{ea}t/x", "for\u{ea}t/x"),
+  )
+
+  give_files(first, b_cell, [(second, loud)])
+  expect refusal()
+    == "{second}: this is the same file as {first}, so its rows would be counted twice"
+}
+
+test "on any other disk, paths that differ in case are two files" {
+  give_files("B.csv", "", [("B.csv", loud), ("b.csv", faint)])
+  expect is_one_wren_in("oak")
+}
+
+test "one file can't be read twice through a linked folder or a hard link" {
+  path = each("latest/x", "linked")
+  give_files("card/x", path, [("card/x", loud)])
+  file_details.make_symlink("card", "survey/latest")
+  file_details.make_hard_link("survey/card/x", "survey/linked")
+  expect loaded() fails SurveyError { file, problem: :same_file("card/x") } and file == path
+}
+
+test "a survey that gives no files can still have two names for one" {
+  io.remove("survey/a.csv")
+  file_details.make_hard_link("survey/b.csv", "survey/a.csv")
+  expect rows_loaded() == ["a WREN 1000 1", "b WREN 1000 1"]
+}
+
+test "a symbolic link inside the folder is a file of its own, as it is with no such column" {
+  give_files("link", "", [("b.csv", faint)])
+  file_details.make_symlink("b.csv", "survey/link")
+  expect rows_loaded() == ["b WREN 1100 0.6", "a WREN 1100 0.6"]
+}
