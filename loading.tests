@@ -631,3 +631,57 @@ test "a symbolic link inside the folder is a file of its own, as it is with no s
   file_details.make_symlink("b.csv", "survey/link")
   expect rows_loaded() == ["b WREN 1100 0.6", "a WREN 1100 0.6"]
 }
+
+table Place | prefix: Str | suffix: Str {
+  top       | ""          | ".csv"
+  capitals  | ""          | ".CSV"
+  hidden    | "."         | ""
+  one_card  | "card/"     | ".csv"
+  own_card  | ""          | ".csv/may 1/data"
+}
+
+// Returns the cell for each recorder that's given a file. Each file takes its name from one of
+// those recorders, which is often not its own.
+fn drawn_cells(names: [Name], places: [Place?], turn: u8) -> Map<Text, Text> {
+  moved = List.filled_by(names.size, i => i).filter(i => places[i] is not none)
+  var cells = Map<Text, Text>()
+  for at, i in moved {
+    place = places[i] else panic("it was moved")
+    cells[names[i]] = "{place.prefix}{names[moved[(at + turn) % moved.size]]}{place.suffix}"
+  }
+
+  cells
+}
+
+test "detections give the same calls and birds, whatever their files are called" (
+  layout: Layout,
+  habits: Habits,
+  places: [Place?; 8],
+  turn: u8,
+) {
+  heard = layout.detections()
+  recorders = Map.of(heard, d => (d.recorder.name, d.recorder))
+  cells = drawn_cells(recorders.keys(), places, turn)
+  var listing = "file,{recorders_header}", paths = Map<Text, Text>()
+  for name, Recorder { site, position, clock_error_ms, .. } in recorders {
+    listing.add(
+      "{cells.get(name) else ""},{name},{site},{position.x},{position.y},{clock_error_ms}\n"
+    )
+    path = cells.get(name) else "{name}.csv"
+    own = heard.filter(d => d.recorder.name == name)
+    rows = own.map(d => "{d.species},{d.time_ms},{d.confidence}\n")
+    Fs.write_file("drawn/{path}", detections_header + rows.join(""))
+    paths[name] = path
+  }
+
+  Fs.write_file("drawn/recorders.csv", listing)
+  survey = load(grants.readable("drawn"))
+  expect survey.recorders == recorders.values()
+  expect survey.detections == heard.sorted_by(d => copy (paths.get(d.recorder.name) else ""))
+
+  actual = tally(survey.detections, layout.settings())
+  expected = tally(heard, layout.settings())
+  expect actual.merged == expected.merged and actual.counts == expected.counts
+  birds = layout.bird_settings(habits)
+  expect census(actual, birds) == census(expected, birds)
+}

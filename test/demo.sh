@@ -40,6 +40,25 @@ for file in r1.csv recorders.csv; do
   done
 done
 
+# A given path can't lead out either, by itself or through a linked folder.
+rm -rf "$work/survey"
+mkdir "$work/survey"
+ln -s .. "$work/survey/up"
+refused_with() {
+  printf 'recorder,site,x_m,y_m,clock_error_ms,file\nr1,wood,0,0,0,%s\n' "$1" \
+    > "$work/survey/recorders.csv"
+  status=0
+  "$work/demo" "$work/survey" > "$work/out" 2> "$work/error" || status=$?
+  [ "$status" = 1 ]
+  [ ! -s "$work/out" ]
+  grep "$1.*$2" "$work/error"
+}
+
+refused_with ../r1.csv "recorder r1 needs a path"
+refused_with "$work/r1.csv" "recorder r1 needs a path"
+refused_with up/r1.csv denied
+refused_with card1/r1.csv "recorder r1 is given this file, but it isn't there"
+
 # 400 recorders, 60 m apart, run for three hours. In each block of four, a bird sings every four
 # seconds and all four hear it. Neighbouring blocks have different species, and one clock is only
 # known to within a second.
@@ -72,6 +91,18 @@ wood: 25 birds of BIRD10
 wood: 25 birds of BIRD11
 END
 [ "$(grep -c '^Bird: ' "$work/out")" = 100 ]
+
+# The same files give the same answer from a folder for each card, which puts them in another order.
+mkdir "$work/cards"
+awk 'NR == 1 { print $0 ",file"; next } { print $0 ",card " (1000 - NR) "/DATA.TXT" }' \
+  "$work/large/recorders.csv" > "$work/cards/recorders.csv"
+tail -n +2 "$work/cards/recorders.csv" | while IFS=, read -r name _ _ _ _ path; do
+  mkdir "$work/cards/${path%/*}"
+  cp "$work/large/$name.csv" "$work/cards/$path"
+done
+
+"$work/demo" "$work/cards" > "$work/from_cards"
+cmp "$work/out" "$work/from_cards"
 
 # Another recorder, out of range of those, has a stuck clock. Each of its rows is a doubtful bird
 # that's older than all the others.
