@@ -98,7 +98,12 @@ pub fn load(folder: grants.Readable) -> Survey fails SurveyError | io.Error uses
 
   claim before read_detections(_, _, recorder) { not has_been_read(recorder.name) }
 
-  // No recorder is left unread, and nor is any detection file in the folder.
+  // Files are read in order of path, and no path is read twice, for one recorder or for two.
+  claim before read_detections(_, file, _) {
+    every read_detections(_, earlier, _) returned _ { earlier < file }
+  }
+
+  // No recorder is left unread, and nor is any detection file at the top of the folder.
   claim if succeeds {
     every recorder in result.recorders { has_been_read(recorder.name) }
   }
@@ -115,7 +120,12 @@ pub fn load(folder: grants.Readable) -> Survey fails SurveyError | io.Error uses
   if not given.is_empty() { check_files(folder, files, given) }
 
   var detections = List<Detection>(), have_files = Set<Text>()
-  for file in files {
+  for done, file in files {
+    invariant every read_detections(_, earlier, _) returned _ { files[..done].has(earlier) }
+    invariant every earlier in files[..done] {
+      not is_detection_file(earlier) or read_detections(file: earlier) returned _
+    }
+
     invariant identical(detections, read_detections.calls.flat_map(call => call.result else []))
     invariant every name: Text { have_files.has(name) == has_been_read(name) }
 
@@ -178,6 +188,10 @@ fn read_recorders(folder: grants.Readable) -> Map<Text, Listed> {
 
 // Returns each file that a recorder is given, with that recorder's name.
 fn given_files(listed: Map<Text, Listed>) -> Map<Text, Text> {
+  claim if succeeds {
+    every file, name in result { listed.get(name) is some(entry) and entry.file == file }
+  }
+
   var given = Map<Text, Text>()
   for name, entry in listed {
     file = entry.file else continue
@@ -200,9 +214,14 @@ fn is_plain_path(path: Str) -> Bool {
 // Returns the given files and the other detection files at the top of the folder, in order of path.
 // A subfolder that has a given file isn't one of those, even if its name ends in .csv.
 fn files_to_read(top_names: [Text], given: [Text]) -> List<Text> {
+  claim result.strictly_sorted((a, b) => a < b)
+  claim every name in top_names {
+    not is_detection_file(name) or result.has(name) or any file in given { is_below(file, name) }
+  }
+
   used = Set.of(given.map(file => copy file.cut('/').0))
   others = top_names.filter(name => recorder_name_of(name) is not none and not used.has(name))
-  (others + given).sorted()
+  Set.of(others + given).keys().sorted()
 }
 
 // Fails if a given file isn't there, or if two paths lead to one file, as a.csv and A.csv do on a
@@ -330,9 +349,10 @@ spec fn are_all_read(files: [Text], listed: Map<Text, Listed>) -> Bool {
   }
 }
 
-// A given file is somewhere in this subfolder.
 spec fn has_given_file(subfolder: Str, listed: Map<Text, Listed>) -> Bool {
-  any _, entry in listed {
-    entry.file is some(file) and file.cut('/') is (top, some(_)) and top == subfolder
-  }
+  any _, entry in listed { entry.file is some(file) and is_below(file, subfolder) }
+}
+
+spec fn is_below(path: Str, subfolder: Str) -> Bool {
+  path.size > subfolder.size and path.starts_with(subfolder) and path.bytes[subfolder.size] == '/'
 }
