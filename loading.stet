@@ -136,7 +136,16 @@ pub fn load(folder: grants.Readable) -> Survey fails SurveyError | io.Error uses
     }
 
     have_files.add(name)
-    detections.append(read_detections(folder, file, entry.recorder))
+    heard = read_detections(folder, file, entry.recorder) catch io.Error(error) {
+      // A link that leads nowhere only shows when it's read.
+      if error.reason is :missing and given.has(file) {
+        fail SurveyError { file, problem: :missing_file(name) }
+      }
+
+      fail error
+    }
+
+    detections.append(heard)
   }
 
   // A card that was never copied mustn't look like a recorder that heard no birds.

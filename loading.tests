@@ -544,6 +544,12 @@ test "a given file that isn't there is refused, with its recorder and its path" 
   expect refusal() == "card1/gone.csv: recorder a is given this file, but it isn't there"
 }
 
+test "a given link that leads nowhere is a file that isn't there" {
+  give_files("link", "", [("b.csv", faint)])
+  file_details.make_symlink("gone.csv", "survey/link")
+  expect loaded() fails SurveyError { file: "link", problem: :missing_file("a") }
+}
+
 test "a misspelled path is reported ahead of the file that it leaves unused" {
   give_files("SMM0421.csv", "", [("SMM0412.csv", loud), ("b.csv", faint)])
   expect loaded() fails SurveyError { file: "SMM0421.csv", problem: :missing_file("a") }
