@@ -72,17 +72,24 @@ Settings for a species that wasn't heard do nothing, so check how you've spelled
 ## A survey folder
 recorders.csv lists the recorders. Positions are in metres on a flat map, and a clock error of 15 means that the clock is within 15 ms of the truth, either way.
 
-    recorder,site,x_m,y_m,clock_error_ms
-    r1,Oak Wood,0,0,15
-    r2,Oak Wood,60,0,15
+    recorder,site,x_m,y_m,clock_error_ms,file
+    r1,Oak Wood,0,0,15,
+    r2,Oak Wood,60,0,15,card1/SMM0412.csv
 
-Each recorder has one file that's named after it, such as r1.csv, so it can't be called `recorders` or start with a dot. Times are whole milliseconds from any moment that all the recorders share, and confidences are from 0 to 1. If a recorder heard nothing, its file has just the header.
+Each recorder has one file of detections. The column `file` is optional, and says where that is:
+- It's a path from the survey folder, with `/` between folders, and needn't end in .csv. Spell it as the disk does. No part of it can be empty, `.` or `..`.
+- If the cell is empty, or there's no such column, the file is named after the recorder, such as r1.csv. That recorder can't then be called `recorders` or start with a dot.
+- Two recorders can't share a file. A copy of a file, or a symbolic link to it, is taken for another file, so its rows would count again.
+
+A survey's detections are in order of their file's path, and then of line. Calls and birds give the recorder's name, and never the file's.
+
+Times are whole milliseconds from any moment that all the recorders share, and confidences are from 0 to 1. If a recorder heard nothing, its file has just the header.
 
     species,time_ms,confidence
     ROBIN,12040,0.94
     WREN,15310,0.71
 
-Files are UTF-8. Rows and columns can be in any order, but no heading may be repeated. Extra columns are ignored, as are spaces and tabs around a cell and a byte order mark that starts a file. A file needn't end with a line break, so a copy that was cut short may go unnoticed: its last rows may be missing, or 0.94 may be read as 0.9. Names and species codes are compared exactly, so `Wren` isn't `WREN`. Subfolders aren't searched. Anything whose name starts with a dot or doesn't end in .csv (in either case) is left alone, and the rest is taken for a recorder's file, so a subfolder named old.csv is refused.
+Files are UTF-8. Rows and columns can be in any order, but no heading may be repeated. Extra columns are ignored, as are spaces and tabs around a cell and a byte order mark that starts a file. A file needn't end with a line break, so a copy that was cut short may go unnoticed: its last rows may be missing, or 0.94 may be read as 0.9. Names and species codes are compared exactly, so `Wren` isn't `WREN`. Subfolders aren't searched, so only the files that `file` gives are read from them. At the top of the folder, anything else whose name starts with a dot or doesn't end in .csv (in either case) is left alone, and the rest is taken for the file of the recorder that it's named after. So a subfolder named old.csv is refused, unless a given file is in it.
 
 A species, site or recorder name is refused if it has an invisible character anywhere in it, even in a row that's below the floor. Those are:
 - the control characters, U+0000 to U+001F and U+007F to U+009F
@@ -91,7 +98,7 @@ A species, site or recorder name is refused if it has an invisible character any
 
 Any other character is accepted, so letters that merely look alike, such as a Latin and a Cyrillic E, are still different.
 
-`load` fails with a `SurveyError` that names the file if a row is bad, a recorder is listed twice, or the .csv files don't match the recorders one for one. It fails with an `io.Error` if a file can't be read, or is a link that leads out of the folder.
+`load` fails with a `SurveyError` that names the file if a row is bad, a recorder is listed twice, two recorders share a file, or a .csv file at the top of the folder is one that no recorder uses. If a recorder's file isn't there, or its path is badly formed, the error gives the recorder and the path. It fails with an `io.Error` if a file can't be read, or is a link that leads out of the folder.
 
 ## How detections are merged
 Two detections *match* if they're of one species, they come from different recorders within hearing range of each other, and
@@ -148,16 +155,19 @@ For any tally and settings given to `census`:
 - There are never more birds than calls, and each species that called has a bird, counted or doubtful.
 
 For any folder given to `load`:
-- It does nothing to files but list and read them through the folder handle that it's given.
-- If it returns a survey, it has read every detection file that the folder lists, and exactly one for each recorder.
-- That survey has each row of those files and of recorders.csv once, unchanged and in its file's order, and nothing else. Each detection has the recorder that its file is named after.
+- It does nothing to files but list them, look them up and read them, through the folder handle that it's given.
+- If it returns a survey, it has read exactly one file for each recorder. That's the one that the recorder is given, or if it's given none, one that's named after it. No path is read for two recorders.
+- It has also read everything at the top of the folder that's named like a detection file, except a subfolder that has a given file.
+- That survey has each row of those files and of recorders.csv once, unchanged and in its file's order, and nothing else. The files are in order of path, and each detection has the recorder that its file was read for.
 
 Those proofs start from the rows that Stet's CSV library finds in a file's text, and don't say that a good survey is accepted. Stet's runtime keeps the handle inside its folder, which is tested with links on a real disk.
 
 ## What's only tested
 - Turning a file's text into rows. Generated surveys are accepted and load back as they were written, and bad rows are refused. A damaged file is refused, or has a detection for each line that it still has.
 - That the characters which count as invisible are just those listed above. Every character is tried.
-- The order of the files in a survey, and which error `load` gives.
+- That a recorder's detections give the same calls and birds, whatever its file is called. That's tried in generated surveys, and with a million detections on a real disk.
+- That two different paths to one file are refused, as on a disk that ignores case.
+- Which error `load` gives.
 - That a distance, and so a match, is the same both ways round.
 - That a distance of whole millimetres comes out exact.
 - That poor clocks add no more than 1% to the count in a simulated grid. In other surveys they can add more.
