@@ -138,12 +138,12 @@ For any detections and settings given to `tally`:
 - Every two detections in a merged detection match, as defined above.
 - A call's `recorders()` are exactly those of its detections, each once and in order of name. Its `species()` is that of all its detections, and its `time_ms()` is the earliest of their times.
 - Each detection joins the oldest call whose detections it all matches. They're taken in order of the latest that they could have happened, then of recorder name, and then the most confident first.
-- No two merged detections are left apart if all their detections match, both ways round. That doesn't promise the fewest possible calls.
+- Two calls are left apart only if a detection of one doesn't match a detection of the other. That doesn't promise the fewest possible calls.
 - Each count is the number of merged detections of that species at that site, and a call's site is that of its most confident detection, with ties broken as NOTES.md says.
 - The counts add up to the number of merged detections, which is never more than the number of detections kept. Every species with a detection that was kept has a count.
 - The calls are in order of time and then of species. The counts are in order of site and then of species, and none is 0.
 - No site or species in the counts has an invisible character.
-- The distance that those rules use is within 0.501 mm of the straight line between the two positions, worked out in floats, for recorders up to 10,000 km apart. Any that are further apart than that from east to west, or from north to south, are never taken to be nearer than 10,000 km, less a millimetre.
+- The distance between two recorders is right to within a millimetre, up to 10,000 km. Recorders that are further apart than that are never taken to be near. `census` uses the same distance.
 
 For any tally and settings given to `census`:
 - Each call belongs to exactly one bird, counted or doubtful. None is made up.
@@ -156,17 +156,22 @@ For any tally and settings given to `census`:
 
 For any folder given to `load`:
 - It does nothing to files but list them, look them up and read them, through the folder handle that it's given.
-- If it returns a survey, it has read exactly one file for each recorder. That's the one that the recorder is given, or if it's given none, one that's named after it. No path is read for two recorders.
-- It has also read everything at the top of the folder that's named like a detection file, except a subfolder that has a given file.
-- That survey has each row of those files and of recorders.csv once, unchanged and in its file's order, and nothing else. The files are in order of path, and each detection has the recorder that its file was read for.
+- If it returns a survey, it has read exactly one file for each recorder in recorders.csv. That's the one in its `file` cell, or else the one that's named after it. No path is read for two recorders.
+- No .csv file at the top of the folder was passed over, unless its name starts with a dot.
+- The survey has each row of those files and of recorders.csv once, unchanged, and nothing else. Each detection has the recorder whose file it came from, and they're in order of path and then of line.
 
-Those proofs start from the rows that Stet's CSV library finds in a file's text, and don't say that a good survey is accepted. Stet's runtime keeps the handle inside its folder, which is tested with links on a real disk.
+Those proofs about `load` have limits:
+- They start from the rows that Stet's CSV library finds, and a row isn't always a line. Two stray quotes in an extra column, such as ditto marks, make one cell of everything between them, so the rows there are lost with no error.
+- They don't cover unused files in subfolders. If a recorder is left out of recorders.csv and its file is in a subfolder, the survey loads without it.
+- They're about paths, and two paths can lead to one file. Its rows count twice if one path is a symbolic link to it, or if they're hard links and no recorder has a `file` cell filled in.
+- They don't say that a good survey is accepted, or that the handle stays inside its folder. Both are only tested.
 
 ## What's only tested
-- Turning a file's text into rows. Generated surveys are accepted and load back as they were written, and bad rows are refused. A damaged file is refused, or has a detection for each line that it still has.
+- Turning a file's text into rows. Generated surveys are accepted and load back as they were written, and bad rows are refused. A damaged file is refused, or has a detection for each line that it still has. That's tried only on files with no quotes or extra columns.
 - That the characters which count as invisible are just those listed above. Every character is tried.
 - That a recorder's detections give the same calls and birds, whatever its file is called. That's tried in generated surveys, and with a million detections on a real disk.
-- That two different paths to one file are refused, as on a disk that ignores case.
+- That a link can't lead out of the folder. Stet's runtime sees to that, and it's tried on a real disk.
+- That one file isn't read twice through a linked folder, a hard link or a disk that ignores case. `load` checks for that only if some recorder has a `file` cell filled in.
 - Which error `load` gives.
 - That a distance, and so a match, is the same both ways round.
 - That a distance of whole millimetres comes out exact.
