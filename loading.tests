@@ -375,6 +375,41 @@ test "a damaged file is refused, or has a detection for each line" (damages: Lis
     == rows.lines().count(line => not line.replace(",", "").is_blank())
 }
 
+const noted_header = "species,time_ms,confidence,note\n"
+const runs_past = "a quote runs past the end of the line"
+
+test "ditto marks or a note of two lines are refused, with the line where the cell starts" {
+  (text, line) = each(
+    ("{noted_header}WREN,1000,0.9,by the gate\nWREN,5000,0.9,\"\nROBIN,9000,0.9,\"\n", 3),
+    ("{noted_header}WREN,1000,0.9,\"by the\ngate\"\nWREN,5000,0.9,\nROBIN,9000,0.9,\n", 2),
+    ("{noted_header}\nWREN,1000,0.9,\"by the\rgate\"\n", 3),
+    ("{noted_header}WREN,\"1000\n\",0.9,\n", 2),
+    ("species,time_ms,confidence,\"my\nnote\"\nWREN,1000,0.9,\n", 1),
+    ("\u{feff}\"my\nnote\",species,time_ms,confidence\n,WREN,1000,0.9\n", 1),
+  )
+
+  Fs.write_file("survey/a.csv", text)
+  expect refusal() == "a.csv: {runs_past}, on line {line}"
+}
+
+test "ditto marks don't lose a recorder" {
+  give_files("", "", [("c1/d.csv", loud), ("c2/d.csv", loud)])
+  Fs.write_file(
+    "survey/recorders.csv",
+    "recorder,site,x_m,y_m,clock_error_ms,file,note\n"
+      + "a,oak,0,0,10,c1/d.csv,\"\nb,ash,600,0,10,c2/d.csv,\"\n",
+  )
+  expect refusal() == "recorders.csv: {runs_past}, on line 2"
+}
+
+test "quoted cells on one line load, even at the very end of a file" {
+  Fs.write_file(
+    "survey/a.csv",
+    "species,time_ms,confidence,note\r\nWREN,1000,0.9,\"faint, far\"\r\nROBIN,9000,0.9,\"\"\"\"",
+  )
+  expect rows_loaded() == ["a WREN 1000 0.9", "a ROBIN 9000 0.9", "b WREN 1000 1"]
+}
+
 test "a file that isn't UTF-8 is refused, since two species could be read as one" {
   Fs.write_file("survey/b.csv", concat([detections_header, "GR", [0xdc], "NFINK,1,1\n"]))
   expect loaded() fails io.Error { reason: :not_utf8, .. }
