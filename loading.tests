@@ -410,6 +410,62 @@ test "quoted cells on one line load, even at the very end of a file" {
   expect rows_loaded() == ["a WREN 1000 0.9", "a ROBIN 9000 0.9", "b WREN 1000 1"]
 }
 
+// What a volunteer might type in an extra column. Each is a whole cell, or leaves a quote open.
+table Note | text: Str         | is_whole: Bool {
+  empty    | ""                | true
+  plain    | `by the gate`     | true
+  accented | `près du chêne`   | true
+  quoted   | ` "faint, far" `  | true
+  doubled  | `"said ""hi"""`   | true
+  ditto    | `"`               | false
+  spaced   | ` " `             | false
+  opened   | `"faint, ""far""` | false
+}
+
+type NotedFile { is_the_list: Bool, heading: Note, notes: List<Note>, column: Steps, is_crlf: Bool }
+
+fn NotedFile.name(self) -> Str {
+  if @is_the_list { "recorders.csv" } else { "a.csv" }
+}
+
+// Writes the file, with a row for each note. The recorders' files are in a subfolder, where one
+// that's unused isn't noticed.
+fn NotedFile.write(self) {
+  var text = ""
+  for i, note in [@heading] + @notes {
+    Fs.write_file("survey/card/{i}", loud)
+    row = match (@is_the_list, i) {
+      (true, 0) => "recorder,site,x_m,y_m,clock_error_ms,file"
+      (true, _) => "r{i},oak,0,0,10,card/{i}"
+      (false, 0) => "species,time_ms,confidence"
+      (false, _) => "WREN,{i},0.9"
+    }
+
+    var cells: List<Text> = row.split(',').map(cell => copy cell)
+    cells.insert(@column, note.text)
+    text.add(cells.join(",") + if @is_crlf { "\r\n" } else { "\n" })
+  }
+
+  io.remove("survey/b.csv")
+  Fs.write_file("survey/recorders.csv", "{recorders_header}a,oak,0,0,10\n")
+  if @is_the_list { io.remove("survey/a.csv") }
+  Fs.write_file("survey/{@name()}", text)
+}
+
+test "whatever its notes say, a file has a row for each line, or is refused at the first bad one" (
+  file: NotedFile,
+) {
+  file.write()
+  match ([file.heading] + file.notes).find_where(note => not note.is_whole) {
+    none => expect loaded().detections.size == file.notes.size
+    some(at) => {
+      message = refusal()
+      expect message.starts_with("{file.name()}: a quote ")
+      expect message.ends_with(", on line {at + 1}")
+    }
+  }
+}
+
 test "a file that isn't UTF-8 is refused, since two species could be read as one" {
   Fs.write_file("survey/b.csv", concat([detections_header, "GR", [0xdc], "NFINK,1,1\n"]))
   expect loaded() fails io.Error { reason: :not_utf8, .. }
