@@ -19,6 +19,7 @@
 12. Counting birds leaves the tally as it was.
 13. A recorder's detections give the same calls and birds, whatever its file is called.
 14. Each recorder has one file, which is the one that recorders.csv gives it, or else the one that's named after it. No path is read for two recorders.
+15. A row is one line. If a survey loads, no row of its recorders' files is lost.
 
 ## Other rules
 - A clock error is a bound, and no time is ever shifted. So a known offset has to be taken out of the files first.
@@ -32,5 +33,7 @@
 - A file that's given to one recorder is never taken for another's, even if it's named after that one.
 - If any recorder is given a file, two paths that lead to one file are refused. That covers two spellings on a disk that ignores case, a linked folder and a hard link.
 - A given file that isn't there is reported ahead of a file that no recorder uses, since one misspelled path causes both.
+- A CR by itself counts as a line break in a cell, but only an LF starts a new line in an error's line number.
+- A quote that no later quote in the file could close is reported as not closed, and not as running past the end of its line.
 - A file of zero bytes is refused, since it may be a copy that failed.
 - If a caller gives two recorders one name, they're one clock for the song gap, and one name among a bird's posts. The territory width is still measured from where each of them stands.

@@ -89,6 +89,8 @@ Times are whole milliseconds from any moment that all the recorders share, and c
     ROBIN,12040,0.94
     WREN,15310,0.71
 
+A row is one line. A file is refused if any cell holds a line break, even in a heading or an extra column, since two ditto marks (`"`) would otherwise make one cell of the rows between them. So a note of two lines is refused too.
+
 Files are UTF-8. Rows and columns can be in any order, but no heading may be repeated. Extra columns are ignored, as are spaces and tabs around a cell and a byte order mark that starts a file. A file needn't end with a line break, so a copy that was cut short may go unnoticed: its last rows may be missing, or 0.94 may be read as 0.9. Names and species codes are compared exactly, so `Wren` isn't `WREN`. Subfolders aren't searched, so only the files that `file` gives are read from them. At the top of the folder, anything else whose name starts with a dot or doesn't end in .csv (in either case) is left alone, and the rest is taken for the file of the recorder that it's named after. So a subfolder named old.csv is refused, unless a given file is in it.
 
 A species, site or recorder name is refused if it has an invisible character anywhere in it, even in a row that's below the floor. Those are:
@@ -161,13 +163,13 @@ For any folder given to `load`:
 - The survey has each row of those files and of recorders.csv once, unchanged, and nothing else. Each detection has the recorder whose file it came from, and they're in order of path and then of line.
 
 Those proofs about `load` have limits:
-- They start from the rows that Stet's CSV library finds, and a row isn't always a line. Two stray quotes in an extra column, such as ditto marks, make one cell of everything between them, so the rows there are lost with no error.
+- They start from the rows that Stet's CSV library finds. That each line is a row is only tested.
 - They don't cover unused files in subfolders. If a recorder is left out of recorders.csv and its file is in a subfolder, the survey loads without it.
 - They're about paths, and two paths can lead to one file. Its rows count twice if one path is a symbolic link to it, or if they're hard links and no recorder has a `file` cell filled in.
 - They don't say that a good survey is accepted, or that the handle stays inside its folder. Both are only tested.
 
 ## What's only tested
-- Turning a file's text into rows. Generated surveys are accepted and load back as they were written, and bad rows are refused. A damaged file is refused, or has a detection for each line that it still has. That's tried only on files with no quotes or extra columns.
+- Turning a file's text into rows. Generated surveys are accepted and load back as they were written, and bad rows are refused. A file is refused, or has a row for each line that it still has. That's tried on files with generated notes and ditto marks, and on damaged files that have no extra column.
 - That the characters which count as invisible are just those listed above. Every character is tried.
 - That a recorder's detections give the same calls and birds, whatever its file is called. That's tried in generated surveys, and with a million detections on a real disk.
 - That a link can't lead out of the folder. Stet's runtime sees to that, and it's tried on a real disk.

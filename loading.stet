@@ -18,6 +18,7 @@ pub data SurveyError { file: Text, problem: Problem }
 pub type Problem =
   | bad_csv(csv.ParseError)
   | bad_cell(csv.RecordError)
+  | line_break_in_cell(line: Int)
   | listed_twice(recorder: Text)
   | unknown_recorder(recorder: Text)
   | second_file(recorder: Text)
@@ -32,6 +33,7 @@ SurveyError is Shown {
     reason = match @problem {
       :bad_csv(error) => "{error}"
       :bad_cell(error) => "{error}"
+      :line_break_in_cell(line) => "a quote runs past the end of the line, on line {line}"
       :listed_twice(name) => "recorder {name} is listed twice"
       :unknown_recorder(name) => "{recorders_file} has no recorder named {name}"
       :second_file(name) => "recorder {name} already has a detection file"
@@ -305,6 +307,10 @@ fn read_rows<Row: csv.Csv + Owned>(folder: grants.Readable, file: Str) -> List<R
   }
 
   text = folder.read_text(file)
+  if first_overrun(text) is some(line) {
+    fail SurveyError { file, problem: :line_break_in_cell(line) }
+  }
+
   csv.decode<Row>(csv.repair(text, ',', spaced_quotes), ',', row_options) catch error {
     problem: Problem = match error {
       csv.ParseError(parse) => :bad_csv(parse)
@@ -314,6 +320,39 @@ fn read_rows<Row: csv.Csv + Owned>(folder: grants.Readable, file: Str) -> List<R
     fail SurveyError { file, problem }
   }
 }
+
+const line_breaks = ascii_set("\n\r")
+
+// Returns the line on which the first cell starts that holds a line break. Such a cell can't be
+// told from two ditto marks, with the rows between them.
+fn first_overrun(text: Str) -> Int? {
+  var from: Size = 0
+  loop {
+    decreases text.size - from
+
+    inside = from + (try text.bytes[from..].find('"')) + 1
+    size = try text.bytes[inside..].find('"')
+    if text.bytes[inside..inside + size].find_in(line_breaks) is not none {
+      before = text.first_bytes(inside)
+      return if ends_in_quoted_cell(before) { line_after(before) } else { none }
+    }
+
+    from = inside + size + 1
+  }
+}
+
+// A quote that's out of place, as in 5" pipe, opens no cell, and has an error of its own.
+fn ends_in_quoted_cell(text: Str) -> Bool {
+  (earlier, last_line) = text.cut_last('\n')
+  _ = csv.rows(csv.repair(last_line else earlier, ',', spaced_quotes), ',') catch error {
+    return error.kind == :unclosed_quote
+  }
+
+  false
+}
+
+// Returns the number of the line that's reached by the end of these bytes.
+fn line_after(bytes: [u8]) -> Int { bytes.count(byte => byte == '\n') + 1 }
 
 // The rest of this file defines the terms that the claims use.
 

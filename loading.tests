@@ -113,7 +113,7 @@ fn Style.cell(self, text: Str) -> Text {
 }
 
 fn Style.line(self, take cells: List<Text>) -> Text {
-  if @has_extra_column { cells.push("a note,\non two lines") }
+  if @has_extra_column { cells.push("a note, on one line") }
   line = List.filled_by(cells.size, i => @cell(cells[(i + @first_column) % cells.size])).join(",")
   line + if @is_crlf { "\r\n" } else { "\n" }
 }
@@ -291,8 +291,13 @@ test "no name in any file can have an invisible character" {
     ("recorders.csv", "{recorders_header}\"a{c}1\",ash,0,0,0\n", "recorder"),
   )
 
+  reason = match c {
+    '\n' | '\r' => runs_past
+    else => "{column}: has an invisible character"
+  }
+
   Fs.write_file("survey/{file}", text)
-  expect refusal() == "{file}: {column}: has an invisible character, on line 2"
+  expect refusal() == "{file}: {reason}, on line 2"
 }
 
 test "a site may have a space, an accent or a non-joiner" {
@@ -325,6 +330,11 @@ test "a row that's cut short is refused" {
 test "a file that could be misread as fewer rows is refused, and the message says where" {
   (text, message) = each(
     ("{detections_header}\"WREN,1,1\nWREN,2,1\n", "b.csv: a quote isn't closed, on line 2"),
+    (
+      "{noted_header}WREN,1,1,5\" pipe\nWREN,2,1,5\" pipe\n",
+      "b.csv: an unquoted cell contains a quote, on line 2"
+        + " (put the whole cell in quotes, and double any quote inside it)",
+    ),
     (
       "{detections_header}WREN,1,1,WREN,2,1\n",
       "b.csv: a row has a different number of cells than the header, on line 2",
