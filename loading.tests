@@ -476,6 +476,28 @@ test "whatever its notes say, a file has a row for each line, or is refused at t
   }
 }
 
+const may_be_damaged = "there's a zero byte, so the file may be damaged"
+
+test "a file with a zeroed block is refused, with the line of the first zero" {
+  rows = List.filled_by(2000, i => "WREN,{4000 * i},0.9,clips/SMM0412_20270501_040000.wav\n")
+  var bytes = concat(["species,time_ms,confidence,clip\n", rows.join("")])
+  Fs.write_file("survey/a.csv", bytes)
+  expect tally(loaded().detections, usual).count("ash", "WREN") == 2000
+
+  for at in 4096..8192 { bytes[at] = 0 }
+  Fs.write_file("survey/a.csv", bytes)
+  expect refusal() == "a.csv: {may_be_damaged}, on line 83"
+}
+
+test "a list of recorders that ends in zeros is refused" {
+  io.remove("survey/b.csv")
+  Fs.write_file(
+    "survey/recorders.csv",
+    "recorder,site,x_m,y_m,clock_error_ms,note\na,oak,0,0,10,{"\u{0}".repeat(60)}",
+  )
+  expect refusal() == "recorders.csv: {may_be_damaged}, on line 2"
+}
+
 test "a file that isn't UTF-8 is refused, since two species could be read as one" {
   Fs.write_file("survey/b.csv", concat([detections_header, "GR", [0xdc], "NFINK,1,1\n"]))
   expect loaded() fails io.Error { reason: :not_utf8, .. }
