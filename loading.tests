@@ -498,6 +498,21 @@ test "a list of recorders that ends in zeros is refused" {
   expect refusal() == "recorders.csv: {may_be_damaged}, on line 2"
 }
 
+// The zeros may cut a character in two, or take one of a pair of quotes.
+test "a file is refused at its first zero, wherever zeros replace part of it" (
+  file: NotedFile,
+  start: u16,
+  more: u8,
+) {
+  file.write()
+  var bytes = io.read("survey/{file.name()}")
+  from = start % bytes.size
+  for at in from..min(from + 1 + more, bytes.size) { bytes[at] = 0 }
+  Fs.write_file("survey/{file.name()}", bytes)
+  line = bytes[..from].split('\n').count()
+  expect refusal() == "{file.name()}: {may_be_damaged}, on line {line}"
+}
+
 test "a file that isn't UTF-8 is refused, since two species could be read as one" {
   Fs.write_file("survey/b.csv", concat([detections_header, "GR", [0xdc], "NFINK,1,1\n"]))
   expect loaded() fails io.Error { reason: :not_utf8, .. }
