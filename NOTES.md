@@ -35,5 +35,6 @@
 - A given file that isn't there is reported ahead of a file that no recorder uses, since one misspelled path causes both.
 - A CR by itself counts as a line break in a cell, but only an LF starts a new line in an error's line number.
 - A quote that no later quote in the file could close is reported as not closed, and not as running past the end of its line.
-- A file of zero bytes is refused, since it may be a copy that failed.
+- A zero byte is reported ahead of anything else that's wrong in its file. So a file that was saved as UTF-16 is said to be perhaps damaged.
+- An empty file is refused, since it may be a copy that failed.
 - If a caller gives two recorders one name, they're one clock for the song gap, and one name among a bird's posts. The territory width is still measured from where each of them stands.

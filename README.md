@@ -91,6 +91,8 @@ Times are whole milliseconds from any moment that all the recorders share, and c
 
 A row is one line. A file is refused if any cell holds a line break, even in a heading or an extra column, since two ditto marks (`"`) would otherwise make one cell of the rows between them. So a note of two lines is refused too.
 
+A file is also refused if it has a zero byte anywhere, as a damaged card can leave. Other damage may go unnoticed.
+
 Files are UTF-8. Rows and columns can be in any order, but no heading may be repeated. Extra columns are ignored, as are spaces and tabs around a cell and a byte order mark that starts a file. A file needn't end with a line break, so a copy that was cut short may go unnoticed: its last rows may be missing, or 0.94 may be read as 0.9. Names and species codes are compared exactly, so `Wren` isn't `WREN`. Subfolders aren't searched, so only the files that `file` gives are read from them. At the top of the folder, anything else whose name starts with a dot or doesn't end in .csv (in either case) is left alone, and the rest is taken for the file of the recorder that it's named after. So a subfolder named old.csv is refused, unless a given file is in it.
 
 A species, site or recorder name is refused if it has an invisible character anywhere in it, even in a row that's below the floor. Those are:
@@ -169,7 +171,7 @@ Those proofs about `load` have limits:
 - They don't say that a good survey is accepted, or that the handle stays inside its folder. Both are only tested.
 
 ## What's only tested
-- Turning a file's text into rows. Generated surveys are accepted and load back as they were written, and bad rows are refused. A file is refused, or has a row for each line that it still has. That's tried on files with generated notes and ditto marks, and on damaged files that have no extra column.
+- Turning a file's text into rows. Generated surveys are accepted and load back as they were written, and bad rows are refused. A file is refused, or has a row for each line that it still has. That's tried on files with generated notes, ditto marks and stretches of zeros. Other damage is tried only on files with no quotes or extra columns.
 - That the characters which count as invisible are just those listed above. Every character is tried.
 - That a recorder's detections give the same calls and birds, whatever its file is called. That's tried in generated surveys, and with a million detections on a real disk.
 - That a link can't lead out of the folder. Stet's runtime sees to that, and it's tried on a real disk.

@@ -19,6 +19,7 @@ pub type Problem =
   | bad_csv(csv.ParseError)
   | bad_cell(csv.RecordError)
   | line_break_in_cell(line: Int)
+  | zero_byte(line: Int)
   | listed_twice(recorder: Text)
   | unknown_recorder(recorder: Text)
   | second_file(recorder: Text)
@@ -34,6 +35,7 @@ SurveyError is Shown {
       :bad_csv(error) => "{error}"
       :bad_cell(error) => "{error}"
       :line_break_in_cell(line) => "a quote runs past the end of the line, on line {line}"
+      :zero_byte(line) => "there's a zero byte, so the file may be damaged, on line {line}"
       :listed_twice(name) => "recorder {name} is listed twice"
       :unknown_recorder(name) => "{recorders_file} has no recorder named {name}"
       :second_file(name) => "recorder {name} already has a detection file"
@@ -74,11 +76,11 @@ pub fn load(folder: grants.Readable) -> Survey fails SurveyError | io.Error uses
   claim never uses files except [
     grants.Readable.list_names,
     grants.Readable.stat,
-    grants.Readable.read_text,
+    grants.Readable.read,
   ]
   claim before grants.Readable.list_names(place, _) { identical(place, folder) }
   claim before grants.Readable.stat(place, _) { identical(place, folder) }
-  claim before grants.Readable.read_text(place, _, _) { identical(place, folder) }
+  claim before grants.Readable.read(place, _, _) { identical(place, folder) }
 
   // The survey has all that was read from its files, and nothing else.
   claim if succeeds {
@@ -219,7 +221,7 @@ fn given_files(listed: Map<Text, Listed>) -> Map<Text, Text> {
 
 // The folder's handle refuses any other path too, but can't say which recorder it was for.
 fn is_plain_path(path: Str) -> Bool {
-  not path.has('\0') and path.split('/').all(name => name != "" and name != "." and name != "..")
+  path.split('/').all(name => name != "" and name != "." and name != "..")
 }
 
 // Returns the given files and the other detection files at the top of the folder, in order of path.
@@ -299,14 +301,21 @@ const row_options = csv.RecordOptions { trim_cells: true, allow_missing: ["file"
 fn read_rows<Row: csv.Csv + Owned>(folder: grants.Readable, file: Str) -> List<Row> {
   // The claims about a survey's rows stop here, and take the CSV library's answer as given.
   claim if succeeds {
-    any grants.Readable.read_text(_, name, _) returned text {
+    any grants.Readable.read(_, name, _) returned bytes {
       name == file
+        and bytes.utf8() is some(text)
         and csv.decode<Row>(csv.repair(text, ',', spaced_quotes), ',', row_options) returns rows
         and identical(result, rows)
     }
   }
 
-  text = folder.read_text(file)
+  // Zeros are looked for first, since they may have cut a character in two.
+  bytes = folder.read(file)
+  if bytes.find(0) is some(at) {
+    fail SurveyError { file, problem: :zero_byte(line_after(bytes[..at])) }
+  }
+
+  text = bytes.utf8() else fail io.Error { path: file, reason: :not_utf8 }
   if first_overrun(text) is some(line) {
     fail SurveyError { file, problem: :line_break_in_cell(line) }
   }

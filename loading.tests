@@ -249,7 +249,7 @@ test "a caller can't make a blank name either" {
 }
 
 test "a species with an invisible character is refused, even below the floor" {
-  species = each("WREN\u{a0}", "\u{0}\u{0}\u{0}\u{0}WREN", "\u{feff}WREN")
+  species = each("WREN\u{a0}", "\u{1}WREN", "\u{feff}WREN")
   Fs.write_file("survey/b.csv", "{detections_header}{species},1000,0.2\n")
   expect refusal() == "b.csv: species: has an invisible character, on line 2"
 }
@@ -293,6 +293,7 @@ test "no name in any file can have an invisible character" {
 
   reason = match c {
     '\n' | '\r' => runs_past
+    '\0' => may_be_damaged
     else => "{column}: has an invisible character"
   }
 
@@ -515,7 +516,7 @@ test "a file is refused at its first zero, wherever zeros replace part of it" (
 
 test "a file that isn't UTF-8 is refused, since two species could be read as one" {
   Fs.write_file("survey/b.csv", concat([detections_header, "GR", [0xdc], "NFINK,1,1\n"]))
-  expect loaded() fails io.Error { reason: :not_utf8, .. }
+  expect loaded() fails io.Error { path: "b.csv", reason: :not_utf8, .. }
 }
 
 test "a folder with no recorders.csv isn't taken for an empty survey" {
@@ -703,12 +704,16 @@ test "a path can't lead out of the folder, or be a second way to write another" 
     "card//x",
     "card/x/",
     ".",
-    "card/x\u{0}",
   )
 
   give_files(path, "", [("b.csv", faint), ("card/x", loud)])
   expect refusal()
     == "{path}: recorder a needs a path from the survey folder, with no part that's empty, . or .."
+}
+
+test "a path can't have a zero byte, which would cut it short" {
+  give_files("card/x\u{0}", "", [("b.csv", faint), ("card/x", loud)])
+  expect refusal() == "recorders.csv: {may_be_damaged}, on line 2"
 }
 
 test "a given path can't follow a link out of the folder" {
