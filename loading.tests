@@ -769,16 +769,35 @@ test "one file can't be read twice through a linked folder or a hard link" {
   expect loaded() fails SurveyError { file, problem: :same_file("card/x") } and file == path
 }
 
-test "a survey that gives no files can still have two names for one" {
-  io.remove("survey/a.csv")
-  file_details.make_hard_link("survey/b.csv", "survey/a.csv")
-  expect rows_loaded() == ["a WREN 1000 1", "b WREN 1000 1"]
+test "a survey that gives no files can't have two names for one, but can have a copy" {
+  Fs.write_file("survey/recorders.csv", "{recorders_header}a,oak,0,0,10\nb,ash,600,0,10\n")
+  for name in ["a", "b"] { Fs.write_file("survey/{name}.csv", loud) }
+  counted = tally(loaded().detections, usual)
+  expect counted.count("oak", "WREN") == 1 and counted.count("ash", "WREN") == 1
+
+  io.remove("survey/b.csv")
+  file_details.make_hard_link("survey/a.csv", "survey/b.csv")
+  expect refusal() == "b.csv: this is the same file as a.csv, so its rows would be counted twice"
 }
 
-test "a symbolic link inside the folder is a file of its own, as it is with no such column" {
-  give_files("link", "", [("b.csv", faint)])
-  file_details.make_symlink("b.csv", "survey/link")
-  expect rows_loaded() == ["b WREN 1100 0.6", "a WREN 1100 0.6"]
+const is_a_link = "file is a symbolic link, so give its real path in the column `file`"
+
+test "a given file can't be a symbolic link to another recorder's" {
+  give_files("c/d.csv", "latest.csv", [("c/d.csv", loud)])
+  file_details.make_symlink("c/d.csv", "survey/latest.csv")
+  expect refusal() == "latest.csv: recorder b's {is_a_link}"
+}
+
+test "a file that's named after its recorder can't be a link, but a path can pass through one" {
+  give_files("", "", [("c/d.csv", loud)])
+  Fs.write_file("survey/recorders.csv", "{recorders_header}a,oak,0,0,10\n")
+  file_details.make_symlink("c/d.csv", "survey/a.csv")
+  expect refusal() == "a.csv: recorder a's {is_a_link}"
+
+  io.remove("survey/a.csv")
+  Fs.write_file("survey/recorders.csv", "file,{recorders_header}latest/d.csv,a,oak,0,0,10\n")
+  file_details.make_symlink("c", "survey/latest")
+  expect tally(loaded().detections, usual).count("oak", "WREN") == 1
 }
 
 table Place | prefix: Str | suffix: Str {
