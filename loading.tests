@@ -800,6 +800,48 @@ test "a file that's named after its recorder can't be a link, but a path can pas
   expect tally(loaded().detections, usual).count("oak", "WREN") == 1
 }
 
+// The ways in which a recorder can come by the rows on a card.
+type Route = own_path | linked_folder | hard_link | symbolic_link | duplicate
+type Source { card: Steps, route: Route, is_given: Bool }
+type Sources = List<Source> where it.size <= 4
+
+// Makes the recorder's file, and returns its cell in the column `file`.
+fn Source.make(self, recorder: Str) -> Text {
+  path = if @is_given { "{recorder}.log" } else { "{recorder}.csv" }
+  match @route {
+    :own_path => return "cards/{@card}"
+    :linked_folder => return "latest/{@card}"
+    :hard_link => file_details.make_hard_link("survey/cards/{@card}", "survey/{path}")
+    :symbolic_link =>
+      file_details.make_symlink_below(io.Folder.open_to_edit("survey"), path, "cards/{@card}")
+    :duplicate => Fs.write_file("survey/{path}", io.read("survey/cards/{@card}"))
+  }
+
+  if @is_given { path } else { "" }
+}
+
+test "a survey loads just if no file is a link or counts for two recorders" (sources: Sources) {
+  io.remove_tree("survey")
+  for card in 0..=3 {
+    Fs.write_file("survey/cards/{card}", "{detections_header}WREN,{card},1\n")
+  }
+
+  file_details.make_symlink("cards", "survey/latest")
+  var listing = "file,{recorders_header}", rows = List<Text>()
+  for i, source in sources {
+    listing.add("{source.make("r{i}")},r{i},oak,0,0,10\n")
+    rows.push("r{i} WREN {source.card} 1")
+  }
+
+  Fs.write_file("survey/recorders.csv", listing)
+  cards = sources.filter(source => source.route != :duplicate).map(source => source.card)
+  if Set.of(cards).size < cards.size or sources.any(source => source.route == :symbolic_link) {
+    expect loaded() fails SurveyError { .. }
+  } else {
+    expect rows_loaded().sorted() == rows
+  }
+}
+
 table Place | prefix: Str | suffix: Str {
   top       | ""          | ".csv"
   capitals  | ""          | ".CSV"
