@@ -1,8 +1,7 @@
 # Notes
 
 ## Open questions about the spec
-- May two recorders be given one file? The ticket doesn't say. It would count each row twice, against rule 1, so it's refused.
-- Should a symbolic link to another recorder's file be refused too? It's taken for a file of its own, as a copy is, and so its rows count for both recorders. A survey that gives no files has always loaded that way, and the folder's handle can't say where a link leads.
+None.
 
 ## Rules that must always hold
 1. No detection is lost or used twice. One below the confidence floor is set aside, and any other is in exactly one merged detection.
@@ -18,7 +17,7 @@
 11. Two birds of one species are left apart only if a call of one is a rival of a call of the other.
 12. Counting birds leaves the tally as it was.
 13. A recorder's detections give the same calls and birds, whatever its file is called.
-14. Each recorder has one file, which is the one that recorders.csv gives it, or else the one that's named after it. No path is read for two recorders.
+14. Each recorder has one file, which is the one that recorders.csv gives it, or else the one that's named after it. No file counts for two recorders, by path or by link.
 15. A row is one line. If a survey loads, no row of its recorders' files is lost.
 
 ## Other rules
@@ -31,7 +30,7 @@
 - A name is blank if it has only ordinary spaces, U+200C and U+200D. One that has only an invisible character, such as a no-break space, is refused for having that.
 - Paths are put in order by their bytes, as whole texts, so card1.csv comes before card1/a.csv, and card10 before card2.
 - A file that's given to one recorder is never taken for another's, even if it's named after that one.
-- If any recorder is given a file, two paths that lead to one file are refused. That covers two spellings on a disk that ignores case, a linked folder and a hard link.
+- recorders.csv may be a symbolic link that stays inside the survey, since it isn't a detection file.
 - A given file that isn't there is reported ahead of a file that no recorder uses, since one misspelled path causes both.
 - A CR by itself counts as a line break in a cell, but only an LF starts a new line in an error's line number.
 - A quote that no later quote in the file could close is reported as not closed, and not as running past the end of its line.

@@ -79,7 +79,8 @@ recorders.csv lists the recorders. Positions are in metres on a flat map, and a 
 Each recorder has one file of detections. The column `file` is optional, and says where that is:
 - It's a path from the survey folder, with `/` between folders, and needn't end in .csv. Spell it as the disk does. No part of it can be empty, `.` or `..`.
 - If the cell is empty, or there's no such column, the file is named after the recorder, such as r1.csv. That recorder can't then be called `recorders` or start with a dot.
-- Two recorders can't share a file. A copy of a file, or a symbolic link to it, is taken for another file, so its rows would count again.
+- Two recorders can't share a file, by any two paths that lead to it, such as hard links. But a copy of a file is a file of its own, so its rows would count again.
+- The file can't itself be a symbolic link, wherever that leads, so give its real path. The path may pass through a linked folder that stays inside the survey.
 
 A survey's detections are in order of their file's path, and then of line. Calls and birds give the recorder's name, and never the file's.
 
@@ -102,7 +103,7 @@ A species, site or recorder name is refused if it has an invisible character any
 
 Any other character is accepted, so letters that merely look alike, such as a Latin and a Cyrillic E, are still different.
 
-`load` fails with a `SurveyError` that names the file if a row is bad, a recorder is listed twice, two recorders share a file, or a .csv file at the top of the folder is one that no recorder uses. If a recorder's file isn't there, or its path is badly formed, the error gives the recorder and the path. It fails with an `io.Error` if a file can't be read, or is a link that leads out of the folder.
+`load` fails with a `SurveyError` that names the file if a row is bad, a recorder is listed twice, two recorders share a file, or a .csv file at the top of the folder is one that no recorder uses. If a recorder's file isn't there or is a symbolic link, or its path is badly formed, the error gives the recorder and the path. It fails with an `io.Error` if a file can't be read, or if recorders.csv or a folder in a path is a link that leads out of the survey.
 
 ## How detections are merged
 Two detections *match* if they're of one species, they come from different recorders within hearing range of each other, and
@@ -167,7 +168,7 @@ For any folder given to `load`:
 Those proofs about `load` have limits:
 - They start from the rows that Stet's CSV library finds. That each line is a row is only tested.
 - They don't cover unused files in subfolders. If a recorder is left out of recorders.csv and its file is in a subfolder, the survey loads without it.
-- They're about paths, and two paths can lead to one file. Its rows count twice if one path is a symbolic link to it, or if they're hard links and no recorder has a `file` cell filled in.
+- They're about paths, and two paths can lead to one file. That such a survey is refused is only tested.
 - They don't say that a good survey is accepted, or that the handle stays inside its folder. Both are only tested.
 
 ## What's only tested
@@ -175,7 +176,7 @@ Those proofs about `load` have limits:
 - That the characters which count as invisible are just those listed above. Every character is tried.
 - That a recorder's detections give the same calls and birds, whatever its file is called. That's tried in generated surveys, and with a million detections on a real disk.
 - That a link can't lead out of the folder. Stet's runtime sees to that, and it's tried on a real disk.
-- That one file isn't read twice through a linked folder, a hard link or a disk that ignores case. `load` checks for that only if some recorder has a `file` cell filled in.
+- That one file isn't read twice through a symbolic link, a linked folder, a hard link or a disk that ignores case. `load` checks for that in every survey, but may miss a file that's replaced while it runs.
 - Which error `load` gives.
 - That a distance, and so a match, is the same both ways round.
 - That a distance of whole millimetres comes out exact.

@@ -28,6 +28,7 @@ pub type Problem =
   | missing_file(recorder: Text)
   | shared_file(first_recorder: Text, second_recorder: Text)
   | same_file(other_path: Text)
+  | linked_file(recorder: Text)
 
 SurveyError is Shown {
   fn text(self) -> Text {
@@ -45,6 +46,8 @@ SurveyError is Shown {
       :missing_file(name) => "recorder {name} is given this file, but it isn't there"
       :shared_file(first, second) => "recorders {first} and {second} can't share a file"
       :same_file(other) => "this is the same file as {other}, so its rows would be counted twice"
+      :linked_file(name) =>
+        "recorder {name}'s file is a symbolic link, so give its real path in the column `file`"
     }
 
     "{@file}: {reason}"
@@ -121,7 +124,7 @@ pub fn load(folder: grants.Readable) -> Survey fails SurveyError | io.Error uses
   listed = read_recorders(folder)
   given = given_files(listed)
   files = files_to_read(folder.list_names("."), given.keys())
-  if not given.is_empty() { check_files(folder, files, given) }
+  check_files(folder, files, given)
 
   var detections = List<Detection>(), have_files = Set<Text>()
   for done, file in files {
@@ -139,17 +142,13 @@ pub fn load(folder: grants.Readable) -> Survey fails SurveyError | io.Error uses
       fail SurveyError { file, problem: :second_file(name) }
     }
 
-    have_files.add(name)
-    heard = read_detections(folder, file, entry.recorder) catch io.Error(error) {
-      // A link that leads nowhere only shows when it's read.
-      if error.reason is :missing and given.has(file) {
-        fail SurveyError { file, problem: :missing_file(name) }
-      }
-
-      fail error
+    // The handle can't say where a link leads, and it may be to another recorder's file.
+    if stat_of_file(folder, file)?.kind == :link {
+      fail SurveyError { file, problem: :linked_file(name) }
     }
 
-    detections.append(heard)
+    have_files.add(name)
+    detections.append(read_detections(folder, file, entry.recorder))
   }
 
   // A card that was never copied mustn't look like a recorder that heard no birds.
@@ -237,8 +236,8 @@ fn files_to_read(top_names: [Text], given: [Text]) -> List<Text> {
   Set.of(others + given).keys().sorted()
 }
 
-// Fails if a given file isn't there, or if two paths lead to one file, as a.csv and A.csv do on a
-// disk that ignores case.
+// Fails if a given file isn't there, or if two paths lead to one file, as they can through a hard
+// link or a linked folder, or on a disk that ignores case.
 fn check_files(folder: grants.Readable, files: [Text], given: Map<Text, Text>) {
   var seen = Map<(Int, Int), Text>()
   for file in files {
@@ -252,7 +251,7 @@ fn check_files(folder: grants.Readable, files: [Text], given: Map<Text, Text>) {
   }
 }
 
-// Returns none if there's nothing at the path, or only a folder.
+// Returns none if there's nothing at the path, or only a folder. It doesn't follow a link there.
 fn stat_of_file(folder: grants.Readable, path: Str) -> io.Stat? {
   found = folder.stat(path) catch io.Error { reason: :not_folder, .. } { return none }
   if found?.kind == :folder { none } else { found }

@@ -529,10 +529,21 @@ test "a file that can't be read fails the whole survey" {
   expect loaded() fails io.Error { reason: :denied, .. }
 }
 
+const is_a_link = "file is a symbolic link, so give its real path in the column `file`"
+
 test "a link can't lead out of the folder" {
   io.remove("survey/b.csv")
   file_details.make_symlink(each("../outside.csv", "/here/outside.csv"), "survey/b.csv")
+  expect refusal() == "b.csv: recorder b's {is_a_link}"
+
+  io.rename("survey/b.csv", "survey/recorders.csv")
   expect loaded() fails io.Error { reason: :denied, .. }
+}
+
+test "the list of recorders may be a link that stays inside the folder" {
+  io.rename("survey/recorders.csv", "survey/list.txt")
+  file_details.make_symlink("list.txt", "survey/recorders.csv")
+  expect rows_loaded() == all_rows
 }
 
 test "a recorder's name can't lead out of the folder" {
@@ -683,10 +694,10 @@ test "a given file that isn't there is refused, with its recorder and its path" 
   expect refusal() == "card1/gone.csv: recorder a is given this file, but it isn't there"
 }
 
-test "a given link that leads nowhere is a file that isn't there" {
+test "a given link that leads nowhere is refused as a link" {
   give_files("link", "", [("b.csv", faint)])
   file_details.make_symlink("gone.csv", "survey/link")
-  expect loaded() fails SurveyError { file: "link", problem: :missing_file("a") }
+  expect loaded() fails SurveyError { file: "link", problem: :linked_file("a") }
 }
 
 test "a misspelled path is reported ahead of the file that it leaves unused" {
@@ -717,8 +728,11 @@ test "a path can't have a zero byte, which would cut it short" {
 }
 
 test "a given path can't follow a link out of the folder" {
-  give_files(each("link", "up/outside.csv"), "", [("b.csv", faint)])
+  give_files("link", "", [("b.csv", faint)])
   file_details.make_symlink("../outside.csv", "survey/link")
+  expect refusal() == "link: recorder a's {is_a_link}"
+
+  give_files("up/outside.csv", "", [("b.csv", faint)])
   file_details.make_symlink("..", "survey/up")
   expect loaded() fails io.Error { reason: :denied, .. }
 }
@@ -779,8 +793,6 @@ test "a survey that gives no files can't have two names for one, but can have a 
   file_details.make_hard_link("survey/a.csv", "survey/b.csv")
   expect refusal() == "b.csv: this is the same file as a.csv, so its rows would be counted twice"
 }
-
-const is_a_link = "file is a symbolic link, so give its real path in the column `file`"
 
 test "a given file can't be a symbolic link to another recorder's" {
   give_files("c/d.csv", "latest.csv", [("c/d.csv", loud)])

@@ -25,8 +25,9 @@ Oak Wood: 1 bird of ROBIN
 Oak Wood: 1 bird of WREN
 END
 
-# The file outside is a valid one, so only the folder's boundary can stop it being read.
-for file in r1.csv recorders.csv; do
+# The file outside is a valid one, so only the link or the folder's boundary can stop it being read.
+for refusal in "r1.csv:symbolic link" "recorders.csv:denied"; do
+  file=${refusal%:*}
   for target in "../$file" "$work/$file"; do
     rm -rf "$work/survey"
     cp -R demo/survey "$work/survey"
@@ -36,7 +37,7 @@ for file in r1.csv recorders.csv; do
     "$work/demo" "$work/survey" > "$work/out" 2> "$work/error" || status=$?
     [ "$status" = 1 ]
     [ ! -s "$work/out" ]
-    grep "$file.*denied" "$work/error"
+    grep "$file.*${refusal#*:}" "$work/error"
   done
 done
 
@@ -58,6 +59,15 @@ refused_with ../r1.csv "recorder r1 needs a path"
 refused_with "$work/r1.csv" "recorder r1 needs a path"
 refused_with up/r1.csv denied
 refused_with card1/r1.csv "recorder r1 is given this file, but it isn't there"
+
+# Nor can one file be read twice, through a hard link.
+rm -rf "$work/survey"
+cp -R demo/survey "$work/survey"
+ln -f "$work/survey/r1.csv" "$work/survey/r2.csv"
+status=0
+"$work/demo" "$work/survey" > "$work/out" 2> "$work/error" || status=$?
+[ "$status" = 1 ]
+grep "r2.csv: this is the same file as r1.csv" "$work/error"
 
 # 400 recorders, 60 m apart, run for three hours. In each block of four, a bird sings every four
 # seconds and all four hear it. Neighbouring blocks have different species, and one clock is only
