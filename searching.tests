@@ -91,3 +91,26 @@ test "a stuck clock doesn't stall the census if it joins the calls of many posts
     List.filled(rows, stuck) + List.filled_by(rows, i => wren(posts[i % posts.size], 3000 * i))
   expect census_of(heard).doubtful.size == rows
 }
+
+test "two stuck clocks don't stall the census if their birds alternate" {
+  var rng = random.new(1), heard = List<Detection>()
+  is_regular = each(true, false)
+  for turn, post in [in_oak("w", 0.0, 20), in_oak("m", 90.0, 20), in_oak("e", 180.0, 20)] {
+    heard.append(List.filled_by(14_400, i => {
+      wren(post, if is_regular { 3000 * i + 1000 * turn } else { rng.below(43_200_000) })
+    }))
+  }
+
+  for stuck in [in_oak("a", 60.0, 86_400_000), in_oak("b", 120.0, 86_400_000)] {
+    heard.append(List.filled(28_800, wren(stuck, 0, 0.6)))
+  }
+
+  tallied = tally(heard, usual)
+  birds = census(tallied, usual_birds)
+  if is_regular {
+    expect tallied.merged.size == 43_200
+    expect birds.doubtful.size == 43_200 and birds.counted.is_empty()
+  } else {
+    expect birds.doubtful.size + birds.counted.size >= 28_800
+  }
+}
