@@ -114,3 +114,38 @@ test "two stuck clocks don't stall the census if their birds alternate" {
     expect birds.doubtful.size + birds.counted.size >= 28_800
   }
 }
+
+// Five posts, in a cross, hear songs at random times. The stuck clocks stand around the middle one,
+// on each arm in turn. They may creep, and are so poor that they join any call in range.
+fn survey_with_stuck_clocks(clocks: Size, songs: Size, seed: u32) -> List<Detection> {
+  var rng = random.new(seed)
+  arms = [(1.0, 0.0), (-1.0, 0.0), (0.0, 1.0), (0.0, -1.0), (0.0, 0.0)]
+  posts = List.filled_by(5, i => recorder_at("r{i}", 90.1 * arms[i].0, 90.1 * arms[i].1, 20))
+  var heard = List.filled_by(songs, _ => wren(posts[rng.below(5)], rng.below(1000 * songs)))
+  for i in 0..clocks {
+    (arm, out_m) = (arms[i % 4], F64(rng.between(30, 50)))
+    stuck = recorder_at("s{i}", out_m * arm.0, out_m * arm.1, 86_400_000)
+    (start_ms, spread_ms) = (rng.between(-5000, 5000), [1, 1, 1900][rng.below(3)])
+    heard.append(
+      List.filled_by(songs * 3 / 4, _ => wren(stuck, start_ms + rng.below(spread_ms), 0.6))
+    )
+  }
+
+  heard
+}
+
+test "a census agrees with a plain version, however many clocks are stuck" (
+  clocks: Ticks,
+  seed: u32,
+  habits: Habits,
+) {
+  settings = crowded_settings(habits)
+  calls = tally(survey_with_stuck_clocks(clocks, 90, seed), usual).merged
+  expect group(calls, settings, Map()).map(bird => bird.plain())
+    == plain_birds(calls, _ => settings)
+}
+
+test "stuck clocks don't stall the census, however many there are and wherever they stand" {
+  birds = census_of(survey_with_stuck_clocks(each(2, 3, 4, 8), 80_000, u32(each(0..3))))
+  expect birds.counted.size + birds.doubtful.size >= 60_000
+}
