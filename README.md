@@ -125,7 +125,7 @@ Calls are taken in the tally's order. Each joins the oldest bird of its species 
 
 If a clock is stuck, the calls of a species that it heard then are all rivals, unless the song gap is 0. So each goes to a different bird. Leave that recorder's detections out before you tally, since it can also split the birds that its neighbours heard.
 
-With a million detections from 400 recorders, a census takes 0.5 to 3.5 s, even if one bird sang every call or a clock is stuck. It can take 10 s or more if a recorder hears thousands of calls in each song gap, at different times, as it may when the gap is hours long.
+With a million detections from 400 recorders, a census takes 0.5 to 3.5 s, even if one bird sang every call or several clocks are stuck. It can take 10 s or more if a recorder hears thousands of calls in each song gap, at different times, as it may when the gap is hours long.
 
 ## Testing your program
 A test in a .tests file that says `with chorus` gets a disk in memory with four surveys: surveys/pair, surveys/line, surveys/two_sites and surveys/two_wrens, in which two wrens share a post. chorus.fakes says what's in each, and has `write_fake_survey` for making your own.
@@ -183,7 +183,7 @@ Those proofs about `load` have limits:
 - That poor clocks add no more than 1% to the count in a simulated grid. In other surveys they can add more.
 - That merging stays fast when clocks are poor or stuck.
 - That a census takes the calls in the tally's order and gives each to the oldest bird that it can, and the order of its birds and of their calls. It's compared with a plain version, in generated surveys.
-- That a census stays fast when one bird sang every call or a clock is stuck, and that it finds the true number in a simulated wood whose territories are far apart.
+- That a census stays fast when one bird sang every call or up to eight clocks are stuck, and that it finds the true number in a simulated wood whose territories are far apart.
 - That the order of the input makes no difference, and how a tie is broken between two recorders that share a name.
 
 ## What's checked as it runs

@@ -9,53 +9,72 @@ type KnownRuns {
   // Birds that are too far from a post.
   distant: Map<PositionKey, List<Run>> = Map(),
   // Birds that a recorder heard too close to some time.
-  busy: Map<Text, List<Run>> = Map(),
-  // Birds that are one or the other, since the two kinds may alternate.
-  mixed: Map<(PositionKey, Text), List<Run>> = Map(),
+  busy: BusyRuns = Map(),
+  // Birds that are too far from a post or busy at any of several recorders, since those kinds may
+  // all alternate.
+  mixed: Map<MixtureKey, List<Run>> = Map(),
 }
+
+type BusyRuns = Map<Text, List<Run>>
+type MixtureKey = (PositionKey, List<Text>)
+
+// A recorder that stops one search this often is suspected of being stuck, and only then do its
+// birds go into mixed runs. Each mixture has to go through the birds once, so there mustn't be one
+// for every set of recorders that heard a call.
+const suspicious_stops = 3
 
 // Returns the number of birds if the call has a rival in all of them.
 fn Flock.oldest_without_rival(self, call: MergedDetection, edit known: KnownRuns) -> Size {
-  proved require @is_valid(), known.is_true_of(self)
+  proved require @is_valid(), known.is_true_of(self), has_distinct_recorders(call)
   claim known.is_true_of(self)
   claim result <= @birds.size
   claim every i in 0..result { has_rival(@birds[i], call, @settings) }
   claim result == @birds.size or not has_rival(@birds[result], call, @settings)
 
   post = call.post().position
+  edit distant = known.distant.get_or_insert(post.key(), [])
+
+  // These are places in the call's detections.
+  var stops = List<Size>(), suspects = List<Size>()
   var at: Size = 0
   loop {
-    invariant known.is_true_of(self)
+    invariant known.is_true_of(self) and every i in suspects { i < call.detections.size }
     invariant at <= @birds.size and every i in 0..at { has_rival(@birds[i], call, @settings) }
 
-    edit distant = known.distant.get_or_insert(post.key(), [])
     far = @distant_run(at, post, edit distant)
-    proof run_has_rivals(self, far, call, none, 0)
+    proof run_has_rivals(self, far, call)
     at = far.end
-    prove every i in 0..at { has_rival(@birds[i], call, @settings) }
     if at == @birds.size { return at }
-    heard = call.detections.first_where(d => @too_close_ms(at, d) is not none) else return at
-    edit busy = known.busy.get_or_insert(heard.recorder.name, [])
-    edit mixed = known.mixed.get_or_insert((post.key(), heard.recorder.name), [])
-    run = @mixed_run(at, post, heard, edit distant, edit busy, edit mixed)
-    proof run_has_rivals(self, run, call, heard.recorder.name, heard.time_ms)
+
+    stop = call.detections.find_where(d => @too_close_ms(at, d) is not none) else return at
+    busy = @busy_run(at, call, stop, edit known.busy)
+    proof run_has_rivals(self, busy, call)
+    at = busy.end
+
+    stops.push(stop)
+    if stops.count(earlier => earlier == stop) == suspicious_stops { suspects.push(stop) }
+    if suspects.is_empty() { continue }
+
+    key: MixtureKey = (post.key(), suspects.map(i => call.detections[i].recorder.name))
+    edit mixed = known.mixed.get_or_insert(key, [])
+    run = @mixed_run(at, call, suspects, edit distant, edit known.busy, edit mixed)
+    proof run_has_rivals(self, run, call)
     at = run.end
   }
 }
 
 // Returns a run that ends at the first bird, from `from` on, that's near enough to the post.
 fn Flock.distant_run(self, from: Size, post: Position, edit distant: List<Run>) -> Run {
-  proved require @is_valid(), from <= @birds.size, @has_runs(distant, post, none)
-  claim @has_runs(distant, post, none) and @has_run(result, post, none)
+  proved require @is_valid(), from <= @birds.size, @has_distant_runs(distant, post)
+  claim @has_distant_runs(distant, post) and @has_run(result, post) and result.windows.is_empty()
   claim result.start <= from <= result.end
   claim result.end == @birds.size or not is_far(@birds[result.end], post, @settings)
 
   var run = Run.empty(from)
   loop {
-    invariant @has_run(run, post, none) and run.start <= from <= run.end
+    invariant @has_run(run, post) and run.start <= from <= run.end and run.windows.is_empty()
 
-    // These runs hold at all times, so any will do.
-    run = run.resumed(distant, 0)
+    if run_at(distant, run.end) is some(known) { run.cover(known) }
     if run.end == @birds.size or not @is_too_far(run.end, post) { break }
     run.end += 1
   }
@@ -64,103 +83,144 @@ fn Flock.distant_run(self, from: Size, post: Position, edit distant: List<Run>) 
   run
 }
 
-// Returns a run that ends at the first bird, from `from` on, that was free to make the detection.
-fn Flock.busy_run(self, from: Size, heard: Detection, edit busy: List<Run>) -> Run {
-  spec recorder = heard.recorder.name
+// Returns a run that ends at the first bird, from `from` on, that was free to make the call's
+// detection at `place`.
+fn Flock.busy_run(
+  self,
+  from: Size,
+  call: MergedDetection,
+  place: Size,
+  edit busy: BusyRuns,
+) -> Run {
+  proved require @is_valid(), from <= @birds.size, @has_busy_runs(busy)
+  proved require has_distinct_recorders(call), place < call.detections.size
+  claim @has_busy_runs(busy) and @has_run(result, none)
+  claim result.start <= from <= result.end and result.holds_for(call)
 
-  proved require @is_valid(), from <= @birds.size, @has_runs(busy, none, recorder)
-  claim @has_runs(busy, none, recorder) and @has_run(result, none, recorder)
-  claim result.start <= from <= result.end and result.holds_at(heard.time_ms)
-
+  heard = call.detections[place]
+  edit runs = busy.get_or_insert(heard.recorder.name, [])
   var run = Run.empty(from)
   loop {
-    invariant @has_run(run, none, recorder)
+    invariant @has_run(run, none) and run.start <= from <= run.end and run.holds_for(call)
 
-    run = run.resumed(busy, heard.time_ms)
+    if run_at(runs, run.end) is some(known) and known.holds_for(call) { run.join(known) }
     if run.end == @birds.size { break }
     sung_ms = @too_close_ms(run.end, heard) else break
-    run = run.joined(Run {
-      start: run.end,
-      end: run.end + 1,
+    run.narrow(Window {
+      recorder: heard.recorder,
       earliest_ms: i128(sung_ms) - @settings.song_gap_ms + 1,
       latest_ms: i128(sung_ms) + @settings.song_gap_ms - 1,
     })
+
+    run.end += 1
   }
 
-  remember(edit busy, run)
+  remember(edit runs, run)
   run
 }
 
-// Returns a run that ends at the first bird, from `from` on, that's both near enough and free.
+// Returns a run that ends at the first bird, from `from` on, that's both near enough and free to
+// make each of the suspects' detections.
 fn Flock.mixed_run(
   self,
   from: Size,
-  post: Position,
-  heard: Detection,
+  call: MergedDetection,
+  suspects: [Size],
   edit distant: List<Run>,
-  edit busy: List<Run>,
+  edit busy: BusyRuns,
   edit mixed: List<Run>,
 ) -> Run {
-  spec recorder = heard.recorder.name
+  spec post = call.post().position
 
-  proved require @is_valid(), from <= @birds.size, @has_runs(mixed, post, recorder)
-  proved require @has_runs(distant, post, none), @has_runs(busy, none, recorder)
-  claim @has_runs(distant, post, none) and @has_runs(busy, none, recorder)
-  claim @has_runs(mixed, post, recorder) and @has_run(result, post, recorder)
-  claim result.start <= from <= result.end and result.holds_at(heard.time_ms)
+  proved require @is_valid(), from <= @birds.size, @has_runs(mixed, post)
+  proved require @has_distant_runs(distant, post), @has_busy_runs(busy)
+  proved require has_distinct_recorders(call), every i in suspects { i < call.detections.size }
+  claim @has_distant_runs(distant, post) and @has_busy_runs(busy)
+  claim @has_runs(mixed, post) and @has_run(result, post)
+  claim result.start <= from <= result.end and result.holds_for(call)
 
   var run = Run.empty(from)
   loop {
-    invariant @has_run(run, post, recorder)
-    invariant run.start <= from <= run.end and run.holds_at(heard.time_ms)
+    invariant @has_distant_runs(distant, post) and @has_busy_runs(busy)
+    invariant @has_run(run, post) and run.start <= from <= run.end and run.holds_for(call)
 
-    run = run.resumed(mixed, heard.time_ms)
-    end = run.end
-    run = run.joined(@busy_run(run.end, heard, edit busy))
-    run = run.joined(@distant_run(run.end, post, edit distant))
-    if run.end == end { break }
+    if run_at(mixed, run.end) is some(known) and known.holds_for(call) { run.join(known) }
+    run.cover(@distant_run(run.end, call.post().position, edit distant))
+    if run.end == @birds.size { break }
+
+    // The first suspects may be good clocks, whose windows would soon make the whole run useless.
+    place =
+      suspects.last_where(i => @too_close_ms(run.end, call.detections[i]) is not none) else break
+    run.join(@busy_run(run.end, call, place, edit busy))
   }
 
   remember(edit mixed, run)
   run
 }
 
-// The birds from `start` up to `end`, which turn away a call that's heard at any time from
-// `earliest_ms` to `latest_ms`.
-data Run {
-  start: Size,
-  end: Size,
-  earliest_ms: i128 = Int.min_value(),
-  latest_ms: i128 = Int.max_value(),
+// The birds from `start` up to `end`, which turn away a call that's heard in all of the windows.
+data Run { start: Size, end: Size, windows: List<Window> = [] }
+
+// Any time from `earliest_ms` to `latest_ms`, by the clock of the recorder with this one's name.
+data Window { recorder: Frozen<Recorder>, earliest_ms: i128, latest_ms: i128 }
+
+fn Window.has(self, heard: Detection) -> Bool {
+  @earliest_ms <= heard.time_ms <= @latest_ms and @recorder.name == heard.recorder.name
 }
 
 fn Run.empty(at: Size) -> Run { Run { start: at, end: at } }
 
-fn Run.holds_at(self, time_ms: Int) -> Bool { @earliest_ms <= time_ms <= @latest_ms }
+fn Run.holds_for(self, call: MergedDetection) -> Bool {
+  claim result == is_heard_in_all(call, @windows)
 
-// `other` has to touch or overlap this run.
-fn Run.joined(self, other: Run) -> Run {
-  Run {
-    start: min(@start, other.start),
-    end: max(@end, other.end),
-    earliest_ms: max(@earliest_ms, other.earliest_ms),
-    latest_ms: min(@latest_ms, other.latest_ms),
+  @windows.all(window => call.detections.any(heard => window.has(heard)))
+}
+
+// Takes in the birds of `other`, which has to touch or overlap this run.
+fn Run.cover(edit self, other: Run) {
+  @start = min(@start, other.start)
+  @end = max(@end, other.end)
+}
+
+// Takes in its windows too.
+fn Run.join(edit self, other: Run) {
+  claim @start == min(old @start, other.start) and @end == max(old @end, other.end)
+  claim is_narrowing(@windows, old @windows, other.windows)
+
+  @cover(other)
+  for done, window in other.windows {
+    invariant is_narrowing(@windows, old @windows, other.windows[..done])
+
+    @narrow(window)
   }
 }
 
-// Joins a run to the known one that it ends in, if that holds at the time.
-fn Run.resumed(self, known: [Run], time_ms: Int) -> Run {
-  before = known.partition_point(run => run.start <= @end)
-  if before == 0 { return self }
-  last = known[before - 1]
-  if last.end >= @end and last.holds_at(time_ms) { @joined(last) } else { self }
+fn Run.narrow(edit self, window: Window) {
+  claim @start == old @start and @end == old @end
+  claim is_narrowing(@windows, old @windows, [window])
+
+  at = @windows.find_where(own => own.recorder.name == window.recorder.name)
+    else return @windows.push(window)
+  @windows[at].earliest_ms = max(@windows[at].earliest_ms, window.earliest_ms)
+  @windows[at].latest_ms = min(@windows[at].latest_ms, window.latest_ms)
 }
+
+// Returns the known run that has the bird, or that ends just before it.
+fn run_at(known: [Run], bird: Size) -> read Run? {
+  before = known.partition_point(run => run.start <= bird)
+  if before > 0 and known[before - 1].end >= bird { known[before - 1] } else { none }
+}
+
+// A shorter run is quick to find again, and alternating birds would fill a list with them.
+const shortest_kept_run = 4
 
 // Puts a run among the known ones, in place of those that start inside it.
 fn remember(edit known: List<Run>, run: Run) {
-  claim every kept in known { kept == run or (old known).has(kept) }
+  claim every kept in known {
+    identical(kept, run) or any own in old known { identical(kept, own) }
+  }
 
-  if run.end == run.start { return }
+  if run.end - run.start < shortest_kept_run { return }
   from = known.partition_point(other => other.start < run.start)
   to = from + known[from..].partition_point(other => other.start < run.end)
   if from == to {

@@ -82,45 +82,73 @@ spec fn is_put_at(before: [Bird], after: [Bird], at: Int, call: MergedDetection)
     )
 }
 
-// Whether the bird turns away any call that has this post, and that this recorder heard then.
-spec fn turns_away(
-  bird: Bird,
-  post: Position?,
-  recorder: Text?,
-  time_ms: Int,
-  settings: BirdSettings,
-) -> Bool {
-  (post is some(position) and is_far(bird, position, settings))
-    or (recorder is some(name) and is_busy(bird, name, time_ms, settings))
+// Whether the bird turns away any call that its recorder heard in the window.
+spec fn is_busy_throughout(bird: Bird, window: Window, settings: BirdSettings) -> Bool {
+  every time_ms: Int {
+    if window.earliest_ms <= time_ms <= window.latest_ms {
+      is_busy(bird, window.recorder.name, time_ms, settings)
+    }
+  }
 }
 
-// Each bird in the run is too far from the post, or was busy at the recorder whenever the run
-// holds.
-spec fn Flock.has_run(self, run: Run, post: Position?, recorder: Text?) -> Bool {
-  run.start <= run.end <= @birds.size
-    and (recorder is not none
-      or (run.earliest_ms == Int.min_value() and run.latest_ms == Int.max_value()))
-    and every i in run.start..run.end {
-      every time_ms: Int {
-        if run.holds_at(time_ms) { turns_away(@birds[i], post, recorder, time_ms, @settings) }
+spec fn is_busy_in_any(bird: Bird, windows: [Window], settings: BirdSettings) -> Bool {
+  any window in windows { is_busy_throughout(bird, window, settings) }
+}
+
+spec fn is_heard_in_all(call: MergedDetection, windows: [Window]) -> Bool {
+  every window in windows {
+    any heard in call.detections { window.has(heard) }
+  }
+}
+
+// `narrowed` keeps the birds of both lists of windows, and the calls that are in both.
+spec fn is_narrowing(narrowed: [Window], first: [Window], second: [Window]) -> Bool {
+  (every bird: Bird {
+    every settings: BirdSettings {
+      if is_busy_in_any(bird, first, settings) or is_busy_in_any(bird, second, settings) {
+        is_busy_in_any(bird, narrowed, settings)
+      }
+    }
+  })
+    and every call: MergedDetection {
+      if has_distinct_recorders(call)
+          and is_heard_in_all(call, first)
+          and is_heard_in_all(call, second) {
+        is_heard_in_all(call, narrowed)
       }
     }
 }
 
-spec fn Flock.has_runs(self, runs: [Run], post: Position?, recorder: Text?) -> Bool {
-  every run in runs { @has_run(run, post, recorder) }
+// Each bird in the run is too far from the post, or was busy throughout one of the run's windows.
+spec fn Flock.has_run(self, run: Run, post: Position?) -> Bool {
+  run.start <= run.end <= @birds.size and every i in run.start..run.end {
+    (post is some(position) and is_far(@birds[i], position, @settings))
+      or is_busy_in_any(@birds[i], run.windows, @settings)
+  }
+}
+
+spec fn Flock.has_runs(self, runs: [Run], post: Position?) -> Bool {
+  every run in runs { @has_run(run, post) }
+}
+
+spec fn Flock.has_distant_runs(self, runs: [Run], post: Position) -> Bool {
+  every run in runs { @has_run(run, post) and run.windows.is_empty() }
+}
+
+spec fn Flock.has_busy_runs(self, busy: BusyRuns) -> Bool {
+  every recorder: Text {
+    if busy.get(recorder) is some(runs) { @has_runs(runs, none) }
+  }
 }
 
 spec fn KnownRuns.is_true_of(self, flock: Flock) -> Bool {
   (every post: Position {
-    if @distant.get(post.key()) is some(runs) { flock.has_runs(runs, post, none) }
+    if @distant.get(post.key()) is some(runs) { flock.has_distant_runs(runs, post) }
   })
-    and (every recorder: Text {
-      if @busy.get(recorder) is some(runs) { flock.has_runs(runs, none, recorder) }
-    })
+    and flock.has_busy_runs(@busy)
     and every post: Position {
-      every recorder: Text {
-        if @mixed.get((post.key(), recorder)) is some(runs) { flock.has_runs(runs, post, recorder) }
+      every recorders: List<Text> {
+        if @mixed.get((post.key(), recorders)) is some(runs) { flock.has_runs(runs, post) }
       }
     }
 }
@@ -259,22 +287,18 @@ spec fn is_close_in_slot(flock: Flock, bird: Size, heard: Detection, slot: i128)
     and (time_ms - heard.time_ms).abs() < flock.settings.song_gap_ms
 }
 
-proof fn run_has_rivals(
-  flock: Flock,
-  run: Run,
-  call: MergedDetection,
-  recorder: Text?,
-  time_ms: Int,
-) {
-  require flock.has_run(run, call.post().position, recorder), run.holds_at(time_ms)
-  require if recorder is some(name) {
-    any heard in call.detections { heard.recorder.name == name and heard.time_ms == time_ms }
-  }
-
+proof fn run_has_rivals(flock: Flock, run: Run, call: MergedDetection) {
+  require flock.has_run(run, call.post().position), is_heard_in_all(call, run.windows)
   claim every i in run.start..run.end { has_rival(flock.birds[i], call, flock.settings) }
 
   prove every i in run.start..run.end {
-    turns_away(flock.birds[i], call.post().position, recorder, time_ms, flock.settings)
+    every window in run.windows {
+      every heard in call.detections {
+        if window.has(heard) and is_busy_throughout(flock.birds[i], window, flock.settings) {
+          is_busy(flock.birds[i], heard.recorder.name, heard.time_ms, flock.settings)
+        }
+      }
+    }
   }
 }
 
