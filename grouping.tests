@@ -75,3 +75,19 @@ test "a bird that sang every call doesn't stall the census" {
   heard = List.filled_by(50_000, i => wren(recorders[i % recorders.size], 2000 * i))
   expect census_of(heard).counted.map(bird => bird.calls.size) == [50_000]
 }
+
+test "a GPS fix in each detection doesn't stall the census, and every fix counts" {
+  var heard = List.filled_by(200_000, i => {
+    wren(recorder_at("a", F64(i % 400) / 100.0, F64(i / 400 % 400) / 100.0, 10, "oak"), 6000 * i)
+  })
+
+  // (-96.1, 2) is 100.11 m from (3.99, 0).
+  (last_x, calls, doubtful): (F64?, Int, Int) =
+    each((none, 200_000, 0), (-95.9, 200_001, 0), (-96.1, 200_000, 1))
+  if last_x is some(x) {
+    heard.push(wren(recorder_at("a", x, 2.0, 10, "oak"), 1_200_000_000))
+  }
+
+  birds = census_of(heard)
+  expect birds.counted.map(bird => bird.calls.size) == [calls] and birds.doubtful.size == doubtful
+}
