@@ -1,5 +1,7 @@
 // Helpers for the tests of every part.
 
+import random
+
 const usual = Settings { hearing_range_m: 100, confidence_floor: 0.5 }
 
 fn recorder_at(
@@ -265,4 +267,29 @@ fn expect_plain_census(tallied: Tally, for_wrens: BirdSettings, for_robins: Bird
   expect actual.counted.map(bird => bird.plain()) == counted
   expect actual.doubtful.map(bird => bird.plain()) == doubtful
   expect actual.described() == counts
+}
+
+// How a recorder's GPS fix moves. It stays within 2 m of the recorder, each way.
+type Wander = scatter | ring | drift
+
+// Gives a detection its own fix, which is rounded to whole steps. It's `done` of the way through
+// the survey.
+fn Detection.with_fix(
+  self,
+  wander: Wander,
+  done: F64,
+  step_m: F64,
+  edit rng: random.Rng,
+) -> Detection {
+  Recorder { name, site, position, clock_error_ms } = @recorder
+  turn = 7.0 * rng.float()
+  (east_m, north_m) = match wander {
+    :scatter => (4.0 * rng.float() - 2.0, 4.0 * rng.float() - 2.0)
+    :ring => (2.0 * turn.cos(), 2.0 * turn.sin())
+    :drift => (4.0 * done - 2.0, 2.0 - 4.0 * done)
+  }
+
+  x = position.x + (east_m / step_m).round() * step_m
+  y = position.y + (north_m / step_m).round() * step_m
+  Detection { ..self, recorder: recorder_at(name, x, y, clock_error_ms, site) }
 }

@@ -1,3 +1,5 @@
+import random
+
 test "a bird's posts are at most the territory width apart" {
   heard = wrens(in_oak("b", 100.0), [1000, 31_000])
     + wrens(in_oak("a", 0.0), [11_000])
@@ -90,4 +92,42 @@ test "a GPS fix in each detection doesn't stall the census, and every fix counts
 
   birds = census_of(heard)
   expect birds.counted.map(bird => bird.calls.size) == [calls] and birds.doubtful.size == doubtful
+}
+
+// Three recorders with GPS stand in a triangle, and take turns to hear a song.
+fn wandering_triangle(
+  side_m: F64,
+  songs: Size,
+  wander: Wander,
+  step_m: F64,
+  seed: u32,
+) -> List<Detection> {
+  var rng = random.new(seed)
+  corners = [
+    recorder_at("a", 0.0),
+    recorder_at("b", side_m),
+    recorder_at("c", side_m / 2.0, (side_m * 0.866).round()),
+  ]
+  List.filled_by(songs, i => {
+    wren(corners[i % 3], 6000 * i).with_fix(wander, F64(i) / F64(songs), step_m, edit rng)
+  })
+}
+
+test "grouping agrees with a plain version, if GPS fixes wander across the territory's edge" (
+  wander: Wander,
+  extra_m: Ticks,
+  is_coarse: Bool,
+  seed: u32,
+) {
+  heard =
+    wandering_triangle(F64(93 + extra_m), 150, wander, if is_coarse { 0.5 } else { 0.001 }, seed)
+  calls = tally(heard, usual).merged
+  expect group(calls, usual_birds, Map()).map(bird => bird.plain())
+    == plain_birds(calls, _ => usual_birds)
+}
+
+test "GPS fixes don't stall the census, however they wander and however near the territory's edge" {
+  heard = wandering_triangle(each(10.0, 95.0, 100.0), 100_000, each(Wander.all), 1e-9, 1)
+  birds = census_of(heard, every_bird).counted
+  expect birds.sum(bird => bird.calls.size) == 100_000
 }
