@@ -9,6 +9,7 @@ type Flock {
   birds: List<Bird> = [],
   // Each bird's first post, which is enough to rule most birds out and is quick to scan.
   first_posts: List<Position> = [],
+  territories: List<Territory> = [],
   times_ms: Times = Map(),
 }
 
@@ -26,16 +27,19 @@ fn Flock.put(edit self, at: Size, call: MergedDetection, place_in_tally: Size) {
   spec before = @birds
   post = call.post().position
   if at == @birds.size {
-    @birds.push(Bird { calls: [call], started_at: place_in_tally, territory: [post] })
+    @birds.push(Bird { calls: [call], started_at: place_in_tally })
     @first_posts.push(post)
+    @territories.push(Territory.new(post))
   } else {
     @birds[at].calls.push(call)
-    if not @birds[at].has_post(post) { @birds[at].territory.push(post) }
+
+    // All of a bird's posts are within the width of its first, give or take the rounding.
+    reach_m = (F64(@settings.territory_width_m.units) + 1.0) / 1000.0
+    @territories[at].add(post, @first_posts[at], reach_m)
   }
 
   prove is_put_at(before, @birds, at, call)
-  proof width_is_symmetric(@settings)
-  prove has_true_territory(@birds[at], @settings)
+  prove has_true_territory(@birds[at], @territories[at])
   note_times(edit @times_ms, at, call, @settings)
   proof putting_keeps_times(before, @birds, old @times_ms, @times_ms, at, call, @settings)
 }
@@ -50,17 +54,12 @@ fn note_times(edit times_ms: Times, bird: Size, call: MergedDetection, settings:
   }
 }
 
-fn Bird.has_post(self, post: Position) -> Bool { @territory.any(own => own.key() == post.key()) }
-
 fn Flock.is_too_far(self, bird: Size, post: Position) -> Bool {
-  proved require @is_valid(), bird < @birds.size
+  proved require @is_valid(), bird < @birds.size, post.is_finite()
   claim result == is_far(@birds[bird], post, @settings)
 
-  if are_too_far_apart(@first_posts[bird], post, @settings) { return true }
-
-  // Its own posts were measured against each other when they joined.
-  if @birds[bird].has_post(post) { return false }
-  @birds[bird].territory.any(own => are_too_far_apart(own, post, @settings))
+  are_too_far_apart(@first_posts[bird], post, @settings)
+    or @territories[bird].distant_post(post, @settings) is not none
 }
 
 // Returns a time less than the song gap from the detection's, if its recorder heard the bird then.

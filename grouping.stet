@@ -7,8 +7,6 @@ pub type Bird {
   pub readonly calls: List<MergedDetection>,
   // The position of its first call in the tally.
   started_at: Size,
-  // Where its posts stand, each once.
-  territory: List<Position>,
 } where calls.size > 0
 
 pub fn Bird.species(self) -> Str {

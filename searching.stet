@@ -66,6 +66,7 @@ fn Flock.oldest_without_rival(self, call: MergedDetection, edit known: KnownRuns
 // Returns a run that ends at the first bird, from `from` on, that's near enough to the post.
 fn Flock.distant_run(self, from: Size, post: Position, edit distant: List<Run>) -> Run {
   proved require @is_valid(), from <= @birds.size, @has_distant_runs(distant, post)
+  proved require post.is_finite()
   claim @has_distant_runs(distant, post) and @has_run(result, post) and result.windows.is_empty()
   claim result.start <= from <= result.end
   claim result.end == @birds.size or not is_far(@birds[result.end], post, @settings)

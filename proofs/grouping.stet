@@ -36,23 +36,25 @@ spec fn is_busy(bird: Bird, recorder: Text, time_ms: Int, settings: BirdSettings
 spec fn Flock.is_valid(self) -> Bool {
   opaque
 
-  has_true_posts(@birds, @first_posts, @settings) and has_true_times(@birds, @times_ms, @settings)
+  has_true_posts(@birds, @first_posts, @territories)
+    and has_true_times(@birds, @times_ms, @settings)
 }
 
-spec fn has_true_posts(birds: [Bird], first_posts: [Position], settings: BirdSettings) -> Bool {
-  first_posts.size == birds.size and every i, bird in birds {
-    identical(first_posts[i], bird.calls[0].post().position) and has_true_territory(bird, settings)
+spec fn has_true_posts(birds: [Bird], first_posts: [Position], territories: [Territory]) -> Bool {
+  first_posts.size == birds.size and territories.size == birds.size and every i, bird in birds {
+    identical(first_posts[i], bird.calls[0].post().position)
+      and has_true_territory(bird, territories[i])
   }
 }
 
-spec fn has_true_territory(bird: Bird, settings: BirdSettings) -> Bool {
-  (every call in bird.calls {
-    any own in bird.territory { identical(own, call.post().position) }
-  })
-    and (every own in bird.territory {
-      any call in bird.calls { identical(own, call.post().position) }
-    })
-    and every own in bird.territory { not is_far(bird, own, settings) }
+spec fn has_true_territory(bird: Bird, territory: Territory) -> Bool {
+  territory.is_valid()
+    and (every call in bird.calls { territory.has(call.post().position) })
+    and every own: Position {
+      if territory.has(own) {
+        any call in bird.calls { identical(own, call.post().position) }
+      }
+    }
 }
 
 spec fn has_true_times(birds: [Bird], times_ms: Times, settings: BirdSettings) -> Bool {
@@ -163,16 +165,6 @@ spec fn are_all_apart(birds: [Bird], settings: BirdSettings) -> Bool {
   every i, a in birds {
     every j, b in birds { i == j or are_kept_apart(a, b, settings) }
   }
-}
-
-proof fn width_is_symmetric(settings: BirdSettings) {
-  claim every a: Position {
-    every b: Position {
-      is_beyond_width(a, b, settings) == is_beyond_width(b, a, settings)
-    }
-  }
-
-  claim every post: Recorder { not is_beyond_width(post.position, post.position, settings) }
 }
 
 // `after` is `before` with the times of these detections added.
