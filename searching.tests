@@ -149,3 +149,12 @@ test "stuck clocks don't stall the census, however many there are and wherever t
   birds = census_of(survey_with_stuck_clocks(each(2, 3, 4, 8), 80_000, u32(each(0..3))))
   expect birds.counted.size + birds.doubtful.size >= 60_000
 }
+
+test "a distant stuck clock doesn't stall the census of a recorder with GPS" {
+  var rng = random.new(1)
+  b = in_oak("b", 500.0)
+  heard = List.filled(rows, wren(in_oak("a", 0.0), -1))
+    + List.filled_by(rows, i => wren(b, 3000 * i).with_fix(:scatter, 0.0, 1e-9, edit rng))
+  birds = census_of(heard)
+  expect birds.counted.map(bird => bird.calls.size) == [rows] and birds.doubtful.size == rows
+}
