@@ -158,3 +158,32 @@ test "a distant stuck clock doesn't stall the census of a recorder with GPS" {
   birds = census_of(heard)
   expect birds.counted.map(bird => bird.calls.size) == [rows] and birds.doubtful.size == rows
 }
+
+// The stuck clocks stay where they are, since merging is slow if a poor clock moves.
+fn with_fixes(heard: [Detection], wander: Wander, step_m: F64, seed: u32) -> List<Detection> {
+  var rng = random.new(seed)
+  List.filled_by(heard.size, i => {
+    if heard[i].recorder.clock_error_ms > 1000 { return heard[i] }
+    heard[i].with_fix(wander, F64(i) / F64(heard.size), step_m, edit rng)
+  })
+}
+
+// The posts are 90.1 m from the middle one, so their fixes are on both sides of the width.
+test "a census agrees with a plain version, with stuck clocks and GPS" (
+  clocks: Steps,
+  wander: Wander,
+  extra_m: Steps,
+  seed: u32,
+) {
+  settings = BirdSettings { ..usual_birds, territory_width_m: Metres.units(1000 * (88 + extra_m)) }
+  heard = with_fixes(survey_with_stuck_clocks(clocks, 400, seed), wander, 0.001, seed)
+  calls = tally(heard, usual).merged
+  expect group(calls, settings, Map()).map(bird => bird.plain())
+    == plain_birds(calls, _ => settings)
+}
+
+test "stuck clocks and GPS don't stall the census together, however the fixes wander" {
+  heard = with_fixes(survey_with_stuck_clocks(each(1, 3), 40_000, 1), each(Wander.all), 1e-9, 1)
+  birds = census_of(heard)
+  expect birds.counted.size + birds.doubtful.size >= 30_000
+}
