@@ -58,8 +58,17 @@ fn Flock.is_too_far(self, bird: Size, post: Position) -> Bool {
   proved require @is_valid(), bird < @birds.size, post.is_finite()
   claim result == is_far(@birds[bird], post, @settings)
 
-  are_too_far_apart(@first_posts[bird], post, @settings)
-    or @territories[bird].distant_post(post, @settings) is not none
+  @territories[bird].distant_post(post, @settings) is not none
+}
+
+// This may miss a bird, since it tries only two of its posts.
+fn Flock.is_too_far_from_all(self, bird: Size, area: Area) -> Bool {
+  proved require @is_valid(), bird < @birds.size, area.is_finite()
+  claim if result { is_far_from_all(@birds[bird], area, @settings) }
+
+  if area.is_all_far(@first_posts[bird], @settings) { return true }
+  own = @territories[bird].distant_post(area.low, @settings) else return false
+  area.is_all_far(own, @settings)
 }
 
 // Returns a time less than the song gap from the detection's, if its recorder heard the bird then.

@@ -6,22 +6,28 @@ part of chorus
 
 // Each list is in order of `start`. That only matters for speed.
 type KnownRuns {
-  // Birds that are too far from a post.
-  distant: Map<PositionKey, List<Run>> = Map(),
+  // Birds that are too far from every post in an area.
+  distant: Map<AreaKey, List<Run>> = Map(),
   // Birds that a recorder heard too close to some time.
   busy: BusyRuns = Map(),
-  // Birds that are too far from a post or busy at any of several recorders, since those kinds may
+  // Birds that are too far from an area or busy at any of several recorders, since those kinds may
   // all alternate.
   mixed: Map<MixtureKey, List<Run>> = Map(),
+  // Where each recorder stood when it was first a post.
+  first_seen: Map<Text, Position> = Map(),
 }
 
 type BusyRuns = Map<Text, List<Run>>
-type MixtureKey = (PositionKey, List<Text>)
+type MixtureKey = (AreaKey, List<Text>)
 
 // A recorder that stops one search this often is suspected of being stuck, and only then do its
 // birds go into mixed runs. Each mixture has to go through the birds once, so there mustn't be one
 // for every set of recorders that heard a call.
 const suspicious_stops = 3
+
+// A bird may be too far from a post, but not from all of the area around it. A search that has
+// passed this many of those goes on with the runs for the post's exact position.
+const most_borderline_birds = 32
 
 // Returns the number of birds if the call has a rival in all of them.
 fn Flock.oldest_without_rival(self, call: MergedDetection, edit known: KnownRuns) -> Size {
@@ -31,52 +37,67 @@ fn Flock.oldest_without_rival(self, call: MergedDetection, edit known: KnownRuns
   claim every i in 0..result { has_rival(@birds[i], call, @settings) }
   claim result == @birds.size or not has_rival(@birds[result], call, @settings)
 
-  post = call.post().position
-  edit distant = known.distant.get_or_insert(post.key(), [])
+  post = call.post()
+  var area = known.area_for(post), borderline_birds: Size = 0
 
   // These are places in the call's detections.
   var stops = List<Size>(), suspects = List<Size>()
   var at: Size = 0
   loop {
     invariant known.is_true_of(self) and every i in suspects { i < call.detections.size }
+    invariant area.is_finite() and area.has(post.position) and borderline_birds <= at
     invariant at <= @birds.size and every i in 0..at { has_rival(@birds[i], call, @settings) }
 
-    far = @distant_run(at, post, edit distant)
-    proof run_has_rivals(self, far, call)
+    edit distant = known.distant.get_or_insert(area.key(), [])
+    far = @distant_run(at, area, edit distant)
+    proof run_has_rivals(self, far, area, call)
     at = far.end
     if at == @birds.size { return at }
 
-    stop = call.detections.find_where(d => @too_close_ms(at, d) is not none) else return at
+    stop = call.detections.find_where(d => @too_close_ms(at, d) is not none) else {
+      if not @is_too_far(at, post.position) { return at }
+      at += 1
+      borderline_birds += 1
+      if borderline_birds == most_borderline_birds { area = Area.at(post.position) }
+      continue
+    }
+
     busy = @busy_run(at, call, stop, edit known.busy)
-    proof run_has_rivals(self, busy, call)
+    proof run_has_rivals(self, busy, area, call)
     at = busy.end
 
     stops.push(stop)
     if stops.count(earlier => earlier == stop) == suspicious_stops { suspects.push(stop) }
     if suspects.is_empty() { continue }
 
-    key: MixtureKey = (post.key(), suspects.map(i => call.detections[i].recorder.name))
+    key: MixtureKey = (area.key(), suspects.map(i => call.detections[i].recorder.name))
     edit mixed = known.mixed.get_or_insert(key, [])
-    run = @mixed_run(at, call, suspects, edit distant, edit known.busy, edit mixed)
-    proof run_has_rivals(self, run, call)
+    run = @mixed_run(at, area, call, suspects, edit distant, edit known.busy, edit mixed)
+    proof run_has_rivals(self, run, area, call)
     at = run.end
   }
 }
 
-// Returns a run that ends at the first bird, from `from` on, that's near enough to the post.
-fn Flock.distant_run(self, from: Size, post: Position, edit distant: List<Run>) -> Run {
-  proved require @is_valid(), from <= @birds.size, @has_distant_runs(distant, post)
-  proved require post.is_finite()
-  claim @has_distant_runs(distant, post) and @has_run(result, post) and result.windows.is_empty()
+// A recorder with GPS may never give the same position twice, so its fixes share the runs of the
+// square metre that they're in.
+fn KnownRuns.area_for(edit self, post: Recorder) -> Area {
+  first = @first_seen.get_or_insert(post.name, post.position)
+  if first == post.position { Area.at(post.position) } else { Area.around(post.position) }
+}
+
+// Returns a run that ends at the first bird, from `from` on, that may be near enough to the area.
+fn Flock.distant_run(self, from: Size, area: Area, edit distant: List<Run>) -> Run {
+  proved require @is_valid(), from <= @birds.size, @has_distant_runs(distant, area)
+  proved require area.is_finite()
+  claim @has_distant_runs(distant, area) and @has_run(result, area) and result.windows.is_empty()
   claim result.start <= from <= result.end
-  claim result.end == @birds.size or not is_far(@birds[result.end], post, @settings)
 
   var run = Run.empty(from)
   loop {
-    invariant @has_run(run, post) and run.start <= from <= run.end and run.windows.is_empty()
+    invariant @has_run(run, area) and run.start <= from <= run.end and run.windows.is_empty()
 
     if run_at(distant, run.end) is some(known) { run.cover(known) }
-    if run.end == @birds.size or not @is_too_far(run.end, post) { break }
+    if run.end == @birds.size or not @is_too_far_from_all(run.end, area) { break }
     run.end += 1
   }
 
@@ -125,28 +146,27 @@ fn Flock.busy_run(
 fn Flock.mixed_run(
   self,
   from: Size,
+  area: Area,
   call: MergedDetection,
   suspects: [Size],
   edit distant: List<Run>,
   edit busy: BusyRuns,
   edit mixed: List<Run>,
 ) -> Run {
-  spec post = call.post().position
-
-  proved require @is_valid(), from <= @birds.size, @has_runs(mixed, post)
-  proved require @has_distant_runs(distant, post), @has_busy_runs(busy)
+  proved require @is_valid(), from <= @birds.size, @has_runs(mixed, area), area.is_finite()
+  proved require @has_distant_runs(distant, area), @has_busy_runs(busy)
   proved require has_distinct_recorders(call), every i in suspects { i < call.detections.size }
-  claim @has_distant_runs(distant, post) and @has_busy_runs(busy)
-  claim @has_runs(mixed, post) and @has_run(result, post)
+  claim @has_distant_runs(distant, area) and @has_busy_runs(busy)
+  claim @has_runs(mixed, area) and @has_run(result, area)
   claim result.start <= from <= result.end and result.holds_for(call)
 
   var run = Run.empty(from)
   loop {
-    invariant @has_distant_runs(distant, post) and @has_busy_runs(busy)
-    invariant @has_run(run, post) and run.start <= from <= run.end and run.holds_for(call)
+    invariant @has_distant_runs(distant, area) and @has_busy_runs(busy)
+    invariant @has_run(run, area) and run.start <= from <= run.end and run.holds_for(call)
 
     if run_at(mixed, run.end) is some(known) and known.holds_for(call) { run.join(known) }
-    run.cover(@distant_run(run.end, call.post().position, edit distant))
+    run.cover(@distant_run(run.end, area, edit distant))
     if run.end == @birds.size { break }
 
     // The first suspects may be good clocks, whose windows would soon make the whole run useless.

@@ -73,6 +73,18 @@ data Area { low: Position, high: Position }
 
 fn Area.at(point: Position) -> Area { Area { low: point, high: point } }
 
+// Returns the square between whole metres that the point is in.
+fn Area.around(point: Position) -> Area {
+  Area {
+    low: Position { x: point.x.floor(), y: point.y.floor() },
+    high: Position { x: point.x.ceil(), y: point.y.ceil() },
+  }
+}
+
+type AreaKey = (PositionKey, PositionKey)
+
+fn Area.key(self) -> AreaKey { (@low.key(), @high.key()) }
+
 fn Area.including(self, point: Position) -> Area {
   Area {
     low: Position { x: min(@low.x, point.x), y: min(@low.y, point.y) },
@@ -106,8 +118,36 @@ fn Area.is_all_near(self, post: Position, settings: BirdSettings) -> Bool {
   is_within_width(furthest, settings)
 }
 
-// These two are equal, but the prover can't see that.
+// Whether even its nearest point is too far from the post.
+fn Area.is_all_far(self, post: Position, settings: BirdSettings) -> Bool {
+  proved require @is_finite(), post.is_finite()
+  claim every other: Position {
+    if result and @has(other) { is_beyond_width(post, other, settings) }
+  }
+
+  nearest = Position {
+    x: max(max(lead(post.x, @low.x), lead(@high.x, post.x)), 0.0),
+    y: max(max(lead(post.y, @low.y), lead(@high.y, post.y)), 0.0),
+  }
+
+  prove every other: Position {
+    if @has(other) and not is_within_width(nearest, settings) {
+      is_beyond_width(post, other, settings)
+    }
+  } by {
+    span_is_least_at_an_end(@low.x, other.x, @high.x, post.x)
+    span_is_least_at_an_end(@low.y, other.y, @high.y, post.y)
+    distance_grows(origin, nearest, other, post)
+    distance_grows(origin, nearest, post, other)
+  }
+
+  not is_within_width(nearest, settings)
+}
+
+// Each of these chooses between two equal numbers, because the prover can't see that a float
+// subtraction is rounded the same both ways round.
 fn span(a: F64, b: F64) -> F64 { max((a - b).abs(), (b - a).abs()) }
+fn lead(from: F64, to: F64) -> F64 { min(to - from, -(from - to)) }
 
 const origin = Position { x: 0.0, y: 0.0 }
 

@@ -96,3 +96,15 @@ proof fn span_is_greatest_at_an_end(low: F64, inside: F64, high: F64, other: F64
   prove low - other <= inside - other <= high - other
   prove other - high <= other - inside <= other - low
 }
+
+proof fn span_is_least_at_an_end(low: F64, inside: F64, high: F64, other: F64) {
+  spec least = max(max(lead(other, low), lead(high, other)), 0.0)
+
+  require low.is_finite(), high.is_finite(), other.is_finite(), low <= inside <= high
+
+  claim (least - 0.0).abs() <= (inside - other).abs()
+  claim (least - 0.0).abs() <= (other - inside).abs()
+
+  prove low - other <= inside - other <= high - other
+  prove other - high <= other - inside <= other - low
+}

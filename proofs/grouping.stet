@@ -18,6 +18,12 @@ spec fn is_far(bird: Bird, post: Position, settings: BirdSettings) -> Bool {
   any own in bird.calls { is_beyond_width(own.post().position, post, settings) }
 }
 
+spec fn is_far_from_all(bird: Bird, area: Area, settings: BirdSettings) -> Bool {
+  every post: Position {
+    if area.has(post) { is_far(bird, post, settings) }
+  }
+}
+
 spec fn was_heard(bird: Bird, recorder: Text, time_ms: Int) -> Bool {
   any own in bird.calls {
     any heard in own.detections { heard.recorder.name == recorder and heard.time_ms == time_ms }
@@ -121,20 +127,20 @@ spec fn is_narrowing(narrowed: [Window], first: [Window], second: [Window]) -> B
     }
 }
 
-// Each bird in the run is too far from the post, or was busy throughout one of the run's windows.
-spec fn Flock.has_run(self, run: Run, post: Position?) -> Bool {
+// Each bird in the run is too far from the area, or was busy throughout one of the run's windows.
+spec fn Flock.has_run(self, run: Run, area: Area?) -> Bool {
   run.start <= run.end <= @birds.size and every i in run.start..run.end {
-    (post is some(position) and is_far(@birds[i], position, @settings))
+    (area is some(posts) and is_far_from_all(@birds[i], posts, @settings))
       or is_busy_in_any(@birds[i], run.windows, @settings)
   }
 }
 
-spec fn Flock.has_runs(self, runs: [Run], post: Position?) -> Bool {
-  every run in runs { @has_run(run, post) }
+spec fn Flock.has_runs(self, runs: [Run], area: Area?) -> Bool {
+  every run in runs { @has_run(run, area) }
 }
 
-spec fn Flock.has_distant_runs(self, runs: [Run], post: Position) -> Bool {
-  every run in runs { @has_run(run, post) and run.windows.is_empty() }
+spec fn Flock.has_distant_runs(self, runs: [Run], area: Area) -> Bool {
+  every run in runs { @has_run(run, area) and run.windows.is_empty() }
 }
 
 spec fn Flock.has_busy_runs(self, busy: BusyRuns) -> Bool {
@@ -144,13 +150,13 @@ spec fn Flock.has_busy_runs(self, busy: BusyRuns) -> Bool {
 }
 
 spec fn KnownRuns.is_true_of(self, flock: Flock) -> Bool {
-  (every post: Position {
-    if @distant.get(post.key()) is some(runs) { flock.has_distant_runs(runs, post) }
+  (every area: Area {
+    if @distant.get(area.key()) is some(runs) { flock.has_distant_runs(runs, area) }
   })
     and flock.has_busy_runs(@busy)
-    and every post: Position {
+    and every area: Area {
       every recorders: List<Text> {
-        if @mixed.get((post.key(), recorders)) is some(runs) { flock.has_runs(runs, post) }
+        if @mixed.get((area.key(), recorders)) is some(runs) { flock.has_runs(runs, area) }
       }
     }
 }
@@ -279,8 +285,9 @@ spec fn is_close_in_slot(flock: Flock, bird: Size, heard: Detection, slot: i128)
     and (time_ms - heard.time_ms).abs() < flock.settings.song_gap_ms
 }
 
-proof fn run_has_rivals(flock: Flock, run: Run, call: MergedDetection) {
-  require flock.has_run(run, call.post().position), is_heard_in_all(call, run.windows)
+proof fn run_has_rivals(flock: Flock, run: Run, area: Area, call: MergedDetection) {
+  require area.has(call.post().position)
+  require flock.has_run(run, area), is_heard_in_all(call, run.windows)
   claim every i in run.start..run.end { has_rival(flock.birds[i], call, flock.settings) }
 
   prove every i in run.start..run.end {
