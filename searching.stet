@@ -62,12 +62,18 @@ fn Flock.oldest_without_rival(self, call: MergedDetection, edit known: KnownRuns
       continue
     }
 
-    busy = @busy_run(at, call, stop, edit known.busy)
-    proof run_has_rivals(self, busy, area, call)
-    at = busy.end
-
     stops.push(stop)
-    if stops.count(earlier => earlier == stop) == suspicious_stops { suspects.push(stop) }
+    times_stopped = stops.count(earlier => earlier == stop)
+    if times_stopped == suspicious_stops { suspects.push(stop) }
+    if times_stopped == 1 {
+      // A good clock seldom stops a search twice, so its runs aren't worth looking up yet.
+      at += 1
+    } else {
+      busy = @busy_run(at, call, stop, edit known.busy)
+      proof run_has_rivals(self, busy, area, call)
+      at = busy.end
+    }
+
     if suspects.is_empty() { continue }
 
     key: MixtureKey = (area.key(), suspects.map(i => call.detections[i].recorder.name))
