@@ -100,8 +100,8 @@ fn Area.is_all_near(self, post: Position, settings: BirdSettings) -> Bool {
   }
 
   furthest = Position {
-    x: max(span(@low.x, post.x), span(@high.x, post.x)),
-    y: max(span(@low.y, post.y), span(@high.y, post.y)),
+    x: max(greatest_span(@low.x, post.x), greatest_span(@high.x, post.x)),
+    y: max(greatest_span(@low.y, post.y), greatest_span(@high.y, post.y)),
   }
 
   prove every own: Position {
@@ -126,8 +126,8 @@ fn Area.is_all_far(self, post: Position, settings: BirdSettings) -> Bool {
   }
 
   nearest = Position {
-    x: max(max(lead(post.x, @low.x), lead(@high.x, post.x)), 0.0),
-    y: max(max(lead(post.y, @low.y), lead(@high.y, post.y)), 0.0),
+    x: clearance(post.x, @low.x, @high.x),
+    y: clearance(post.y, @low.y, @high.y),
   }
 
   prove every other: Position {
@@ -144,10 +144,20 @@ fn Area.is_all_far(self, post: Position, settings: BirdSettings) -> Bool {
   not is_within_width(nearest, settings)
 }
 
+// How far a number is outside a range.
+fn clearance(at: F64, low: F64, high: F64) -> F64 {
+  if at < low { least_span(at, low) } else if at > high { least_span(high, at) } else { 0.0 }
+}
+
 // Each of these chooses between two equal numbers, because the prover can't see that a float
 // subtraction is rounded the same both ways round.
-fn span(a: F64, b: F64) -> F64 { max((a - b).abs(), (b - a).abs()) }
-fn lead(from: F64, to: F64) -> F64 { min(to - from, -(from - to)) }
+fn greatest_span(a: F64, b: F64) -> F64 {
+  if (a - b).abs() > (b - a).abs() { (a - b).abs() } else { (b - a).abs() }
+}
+
+fn least_span(a: F64, b: F64) -> F64 {
+  if (a - b).abs() < (b - a).abs() { (a - b).abs() } else { (b - a).abs() }
+}
 
 const origin = Position { x: 0.0, y: 0.0 }
 

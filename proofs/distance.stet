@@ -86,7 +86,7 @@ proof fn rounding_keeps_order(small: F64, large: F64) {
 }
 
 proof fn span_is_greatest_at_an_end(low: F64, inside: F64, high: F64, other: F64) {
-  spec greatest = max(span(low, other), span(high, other))
+  spec greatest = max(greatest_span(low, other), greatest_span(high, other))
 
   require low.is_finite(), high.is_finite(), other.is_finite(), low <= inside <= high
 
@@ -98,7 +98,7 @@ proof fn span_is_greatest_at_an_end(low: F64, inside: F64, high: F64, other: F64
 }
 
 proof fn span_is_least_at_an_end(low: F64, inside: F64, high: F64, other: F64) {
-  spec least = max(max(lead(other, low), lead(high, other)), 0.0)
+  spec least = clearance(other, low, high)
 
   require low.is_finite(), high.is_finite(), other.is_finite(), low <= inside <= high
 
