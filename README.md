@@ -114,7 +114,7 @@ Detections are taken in order of the latest that they could have happened, which
 
 No grouping is always right. This one needn't give the fewest calls, and a poor clock's detection may join a call that it didn't hear.
 
-A million detections from 400 recorders take about 2 s and 260 MB to load, tally and print. Poor clocks make that a few times slower, but a recorder is never tried twice against one call, so the time grows no faster than the calls times the recorders. If your own detections give one name several positions or clock errors, each counts as a recorder in that.
+A million detections from 400 recorders take about 2 s and 260 MB to load, tally and print. Poor clocks make that a few times slower, but a recorder is never tried twice against one call, so the time grows no faster than the calls times the recorders. If your own detections give one name several positions or clock errors, each counts as a recorder in that. So a poor or stuck clock with a GPS fix in each detection is slow to merge.
 
 ## How calls are grouped into birds
 Two calls of one species are *rivals* if either of these is so:
@@ -125,7 +125,11 @@ Calls are taken in the tally's order. Each joins the oldest bird of its species 
 
 If a clock is stuck, the calls of a species that it heard then are all rivals, unless the song gap is 0. So each goes to a different bird. Leave that recorder's detections out before you tally, since it can also split the birds that its neighbours heard.
 
-With a million detections from 400 recorders, a census takes 0.5 to 3.5 s, even if one bird sang every call or several clocks are stuck. It can take 10 s or more if a recorder hears thousands of calls in each song gap, at different times, as it may when the gap is hours long.
+With a million detections from 400 recorders, a census takes 0.5 to 4 s, and its time grows about in step with the survey. That's so even if one bird sang every call, several clocks are stuck, or your own detections each have a GPS fix that wanders by a few metres. These kinds of input are still slow:
+- **A recorder hears thousands of calls in each song gap, at different times.** It may if the gap is hours long, or if a stuck clock's times scatter over more than the gap. With two clocks that scatter over 20 s, 100,000 detections take 2 s, and 400,000 take 18 s.
+- **There are very many birds of one species, and many posts.** Each post goes through the birds once, and again for each mixture of stuck clocks that joins its calls. A stuck clock makes a bird of each row, so a million detections with ten of those take 20 s among 2,500 recorders. A recorder whose position changes counts as a post for each square metre that it's been in, so they take nearly a minute among 400 with GPS. For the same reason, it's slow to carry a recorder past thousands of birds.
+- **A clock is stuck, and its birds are about the territory width from a recorder with GPS.** Each call may then go through all of those birds, so the time can grow with the square of the survey.
+- **One bird's GPS fixes lie all around a circle whose diameter is almost exactly the territory width.** 200,000 of those take 5 s.
 
 ## Testing your program
 A test in a .tests file that says `with chorus` gets a disk in memory with four surveys: surveys/pair, surveys/line, surveys/two_sites and surveys/two_wrens, in which two wrens share a post. chorus.fakes says what's in each, and has `write_fake_survey` for making your own.
@@ -183,7 +187,7 @@ Those proofs about `load` have limits:
 - That poor clocks add no more than 1% to the count in a simulated grid. In other surveys they can add more.
 - That merging stays fast when clocks are poor or stuck.
 - That a census takes the calls in the tally's order and gives each to the oldest bird that it can, and the order of its birds and of their calls. It's compared with a plain version, in generated surveys.
-- That a census stays fast when one bird sang every call or up to eight clocks are stuck, and that it finds the true number in a simulated wood whose territories are far apart.
+- That a census stays fast when one bird sang every call, up to eight clocks are stuck or GPS fixes wander, and that it finds the true number in a simulated wood whose territories are far apart.
 - That the order of the input makes no difference, and how a tie is broken between two recorders that share a name.
 
 ## What's checked as it runs

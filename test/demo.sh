@@ -126,3 +126,24 @@ awk 'BEGIN {
 [ "$(grep -c '^Doubtful: BIRD00 in wood, 1 call from stuck$' "$work/out")" = 500000 ]
 tail -n 4 "$work/counts" > "$work/birds"
 tail -n 4 "$work/out" | diff "$work/birds" -
+
+# Three wrens sing in turn for five days. Two stuck clocks stand between them, and are so poor that
+# each joins every call in range. That's 1,008,000 detections, and each call is a doubtful bird.
+mkdir "$work/stuck"
+printf '%s\n' recorder,site,x_m,y_m,clock_error_ms w,wood,0,0,20 m,wood,90,0,20 e,wood,180,0,20 \
+  a,wood,60,0,864000000 b,wood,120,0,864000000 > "$work/stuck/recorders.csv"
+write_rows() {
+  awk -v rows="$2" -v start="$3" -v step="$4" -v confidence="$5" 'BEGIN {
+    print "species,time_ms,confidence"
+    for (i = 0; i < rows; i++) print "WREN," start + step * i "," confidence
+  }' > "$work/stuck/$1.csv"
+}
+
+write_rows w 144000 0 3000 0.9
+write_rows m 144000 1000 3000 0.9
+write_rows e 144000 2000 3000 0.9
+write_rows a 288000 0 0 0.6
+write_rows b 288000 0 0 0.6
+"$work/demo" "$work/stuck" > "$work/out"
+grep -x 'wood: 432000 WREN' "$work/out"
+[ "$(grep -c '^Doubtful: WREN in wood, 1 call from [wme]$' "$work/out")" = 432000 ]
