@@ -38,7 +38,6 @@ fn Flock.put(edit self, at: Size, call: MergedDetection, place_in_tally: Size) {
     @territories[at].add(post, @first_posts[at], reach_m)
   }
 
-  prove is_put_at(before, @birds, at, call)
   prove has_true_territory(@birds[at], @territories[at])
   note_times(edit @times_ms, at, call, @settings)
   proof putting_keeps_times(before, @birds, old @times_ms, @times_ms, at, call, @settings)

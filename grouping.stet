@@ -103,6 +103,8 @@ fn group(
     }
 
     invariant birds.size == flocks[..done].sum(flock => flock.1.flock.birds.size)
+
+    // Adding a flock splits no bird, since none of the earlier birds is of its species.
     invariant has_no_split_bird(birds, usual, by_species)
     invariant every bird in birds {
       every later in flocks[done..] { bird.species() != later.0 }

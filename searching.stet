@@ -168,7 +168,6 @@ fn Flock.mixed_run(
 
   var run = Run.empty(from)
   loop {
-    invariant @has_distant_runs(distant, area) and @has_busy_runs(busy)
     invariant @has_run(run, area) and run.start <= from <= run.end and run.holds_for(call)
 
     if run_at(mixed, run.end) is some(known) and known.holds_for(call) { run.join(known) }
@@ -215,11 +214,7 @@ fn Run.join(edit self, other: Run) {
   claim is_narrowing(@windows, old @windows, other.windows)
 
   @cover(other)
-  for done, window in other.windows {
-    invariant is_narrowing(@windows, old @windows, other.windows[..done])
-
-    @narrow(window)
-  }
+  for window in other.windows { @narrow(window) }
 }
 
 fn Run.narrow(edit self, window: Window) {

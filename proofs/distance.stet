@@ -49,16 +49,11 @@ proof fn square_grows(small_m: F64, large_m: F64) {
   claim 0.0 <= small * small <= large * large <= 1e41
 
   scaling_keeps_order(small_m, large_m)
-  prove small * small == small.abs() * small.abs()
-  prove large * large == large.abs() * large.abs()
 }
 
 proof fn scaling_keeps_order(small: F64, large: F64) {
   require small.abs() <= large.abs()
   claim (small * 1000.0).abs() <= (large * 1000.0).abs()
-
-  prove (small * 1000.0).abs() <= large.abs() * 1000.0
-  prove large.abs() * 1000.0 == (large * 1000.0).abs()
 }
 
 proof fn length_grows(a: F64, b: F64, c: F64, d: F64) {
@@ -66,8 +61,6 @@ proof fn length_grows(a: F64, b: F64, c: F64, d: F64) {
   claim if (c + d).sqrt().round().to_int(0, Int.max_value()) is some(most) {
     (a + b).sqrt().round().to_int(0, Int.max_value()) is some(mm) and mm <= most
   }
-
-  prove a + b <= c + d
 
   root_grows(a + b, c + d)
   rounding_keeps_order((a + b).sqrt(), (c + d).sqrt())
