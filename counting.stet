@@ -32,7 +32,7 @@ pub fn tally(detections: [Detection], settings: Settings) -> Tally {
   claim every call in result.merged { is_true_to_its_detections(call) }
   claim has_no_split_call(result.merged, settings)
 
-  // Where there's a choice of calls, it's made as NOTES.md says.
+  // Where there's a choice of calls, it's made as README.md says.
   claim joins_oldest_calls(result.merged, settings)
 
   // The counts are of those calls, so adding up the sites counts none of them twice.
