@@ -41,6 +41,20 @@ test "a bird with too few calls for its species is doubtful" {
   expect lenient.described() == ["oak ROBIN 1", "oak WREN 1"]
 }
 
+test "a stray detection splits a bird if it comes first, and is doubtful if it comes last" {
+  a = in_oak("a", 0.0)
+  heard = wrens(in_oak("b", 60.0), [10_000, 30_000]) + wrens(in_oak("c", 120.0), [20_000, 40_000])
+  alone = census_of(heard)
+  expect call_times(alone.counted) == ["10000 20000 30000 40000"] and alone.doubtful.is_empty()
+
+  early = census_of(heard + [wren(a, 0, 0.5)])
+  expect call_times(early.counted) == ["0 10000 30000", "20000 40000"] and early.doubtful.is_empty()
+
+  late = census_of(heard + [wren(a, 50_000, 0.5)])
+  expect call_times(late.counted) == ["10000 20000 30000 40000"]
+  expect call_times(late.doubtful) == ["50000"]
+}
+
 test "a species' code has to match exactly for its own settings to apply" {
   tallied = tally([wren(in_oak("a", 0.0), 0)], usual)
   expect census(tallied, usual_birds, Map.of_pairs([("Wren", every_bird)])).counted.is_empty()

@@ -58,6 +58,14 @@ test "no row is dropped or changed for being repeated, early, doubtful or oddly 
     == ["a", "b"].flat_map(name => rows.map(row => "{name} {row.replace(",", " ")}"))
 }
 
+test "rows that are in a file twice double the calls and the birds" {
+  rows = "WREN,1000,0.9\nWREN,9000,0.9\n"
+  give_files("", "", [("a.csv", detections_header + rows + rows), ("b.csv", detections_header)])
+  tallied = tally(loaded().detections, usual)
+  expect tallied.merged.size == 4
+  expect call_times(census(tallied, usual_birds).counted) == ["1000 9000", "1000 9000"]
+}
+
 test "a long file is loaded to its end" {
   rows = List.filled_by(5000, i => "WREN,{i},1\n")
   Fs.write_file("survey/b.csv", "{detections_header}{rows.join("")}")
@@ -328,6 +336,12 @@ test "a row that's cut short is refused" {
   }
 }
 
+test "a file that's cut short in its last cell still loads" {
+  give_files("", "", [("a.csv", "{detections_header}WREN,1000,0."), ("b.csv", detections_header)])
+  tallied = tally(loaded().detections, usual)
+  expect tallied.merged.is_empty() and tallied.set_aside.map(d => d.confidence) == [0.0]
+}
+
 test "a file that could be misread as fewer rows is refused, and the message says where" {
   (text, message) = each(
     ("{detections_header}\"WREN,1,1\nWREN,2,1\n", "b.csv: a quote isn't closed, on line 2"),
@@ -514,6 +528,13 @@ test "a file is refused at its first zero, wherever zeros replace part of it" (
   expect refusal() == "{file.name()}: {may_be_damaged}, on line {line}"
 }
 
+test "a file that was saved as UTF-16 is refused for its zeros" {
+  var bytes: List<u8> = [0xff, 0xfe]
+  for byte in loud.bytes { bytes.put_le16(byte) }
+  Fs.write_file("survey/a.csv", bytes)
+  expect refusal() == "a.csv: {may_be_damaged}, on line 1"
+}
+
 test "a file that isn't UTF-8 is refused, since two species could be read as one" {
   Fs.write_file("survey/b.csv", concat([detections_header, "GR", [0xdc], "NFINK,1,1\n"]))
   expect loaded() fails io.Error { path: "b.csv", reason: :not_utf8, .. }
@@ -686,6 +707,12 @@ test "only the list's column that's headed exactly `file` gives a file" {
   expect rows_loaded() == all_rows
 }
 
+test "a column `recorder` in a detection file is ignored" {
+  both = "recorder,{detections_header}a,WREN,1000,0.9\nb,WREN,1100,0.6\n"
+  give_files("", "", [("a.csv", both), ("b.csv", detections_header)])
+  expect tally(loaded().detections, usual).merged.map(call => call.recorders()) == [["a"], ["a"]]
+}
+
 test "a given file that isn't there is refused, with its recorder and its path" {
   // There's no card1, or it's a folder or a file, or the path is a folder's. A file that's named
   // after the recorder doesn't stand in for it.
@@ -703,6 +730,41 @@ test "a given link that leads nowhere is refused as a link" {
 test "a misspelled path is reported ahead of the file that it leaves unused" {
   give_files("SMM0421.csv", "", [("SMM0412.csv", loud), ("b.csv", faint)])
   expect loaded() fails SurveyError { file: "SMM0421.csv", problem: :missing_file("a") }
+}
+
+const unreadable = "{detections_header}WREN,soon,0.9\n"
+
+test "a bad row is reported ahead of a recorder with no file, or a later symbolic link" {
+  give_files("", "", [("a.csv", unreadable)])
+  expect refusal() == "a.csv: time_ms: must be a whole number, on line 2"
+
+  file_details.make_symlink("a.csv", "survey/b.csv")
+  expect refusal() == "a.csv: time_ms: must be a whole number, on line 2"
+}
+
+test "a hard link or a given file that isn't there is reported ahead of any bad row" {
+  give_files("", "", [("a.csv", unreadable)])
+  file_details.make_hard_link("survey/a.csv", "survey/b.csv")
+  expect refusal() == "b.csv: this is the same file as a.csv, so its rows would be counted twice"
+
+  give_files("", "gone.csv", [("a.csv", unreadable)])
+  expect refusal() == "gone.csv: recorder b is given this file, but it isn't there"
+}
+
+test "a file that can't be used is reported ahead of a bad row only if its path comes first" {
+  give_files("", "", [("a.csv", unreadable), ("b.csv", faint), ("c.csv", faint)])
+  expect refusal() == "a.csv: time_ms: must be a whole number, on line 2"
+
+  Fs.write_file("survey/A.csv", faint)
+  expect refusal() == "A.csv: recorders.csv has no recorder named A"
+}
+
+test "a shared file is reported ahead of a bad row only if it's given to both recorders" {
+  give_files("b.csv", "b.csv", [("b.csv", unreadable)])
+  expect refusal() == "b.csv: recorders a and b can't share a file"
+
+  give_files("b.csv", "", [("b.csv", unreadable)])
+  expect refusal() == "b.csv: time_ms: must be a whole number, on line 2"
 }
 
 test "a path can't lead out of the folder, or be a second way to write another" {

@@ -43,6 +43,13 @@ test "the notes of a quick song are paired in order" {
   expect described(merge(heard, usual)) == ["a@0 b@190", "a@150 b@340"]
 }
 
+test "perfect clocks need an error of 1, since times are rounded to the millisecond" {
+  // Sound takes 174.9 ms to cross 60 m.
+  (error_ms, calls) = each((0, 2), (1, 1))
+  heard = [wren(in_oak("a", 0.0, error_ms), 1000), wren(in_oak("b", 60.0, error_ms), 1175)]
+  expect tally(heard, usual).merged.size == calls
+}
+
 test "a row that's repeated is two calls" {
   twice = wren(recorder_at("a", 0.0), 7)
   expect described(merge([twice, twice], usual)) == ["a@7", "a@7"]

@@ -25,6 +25,16 @@ test "the ends of the line don't merge" {
   expect tally_of("surveys/line").merged.map(call => call.recorders().join("+")) == ["a+b", "c"]
 }
 
+test "one song along the line is two doubtful birds, or a counted one in a wide territory" {
+  tally = tally_of("surveys/line")
+  narrow = chorus.census(tally, chorus.fake_bird_settings)
+  expect narrow.counted.is_empty() and narrow.doubtful.size == 2
+
+  roaming = chorus.BirdSettings { ..chorus.fake_bird_settings, territory_width_m: 500 }
+  wide = chorus.census(tally, roaming)
+  expect wide.counted.map(bird => bird.posts()) == [["a", "c"]] and wide.doubtful.is_empty()
+}
+
 test "two sites share a wren, and count it once" {
   expect counts_in("surveys/two_sites") == ["ash ROBIN 1", "ash WREN 1", "oak WREN 2"]
   expect tally_of("surveys/two_sites").merged[0].recorders() == ["a", "b", "c"]
