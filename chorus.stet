@@ -12,5 +12,5 @@ import grants
 import io
 
 part detections, matching, merging, counting, loading
-part rivalry, grouping, flock, territory, searching, census
+part rivalry, grouping, flock, territory, runs, searching, census
 part proofs/distance, proofs/merging, proofs/grouping

@@ -118,16 +118,16 @@ fn group(
 }
 
 // The work so far on one species.
-type Grouping { flock: Flock, known: KnownRuns }
-  claim @flock.is_valid() and @known.is_true_of(@flock)
+type Grouping { flock: Flock, store: RunStore, first_positions: FirstPositions }
+  claim @flock.is_valid() and @store.is_true_of(@flock)
   claim every bird in @flock.birds { has_no_rivals(bird, @flock.settings) }
   claim are_all_apart(@flock.birds, @flock.settings)
 
 fn Grouping.new(settings: BirdSettings) -> Grouping {
-  Grouping { flock: Flock { settings }, known: KnownRuns {} }
+  Grouping { flock: Flock { settings }, store: RunStore {}, first_positions: Map() }
 }
 
-fn Grouping.add(edit self, next: MergedDetection, place_in_tally: Size) {
+fn Grouping.add(edit self, next: MergedDetection, index_in_tally: Size) {
   proved require has_distinct_recorders(next)
   claim @flock.settings == old @flock.settings
   claim @flock.birds.size <= old @flock.birds.size + 1
@@ -141,10 +141,10 @@ fn Grouping.add(edit self, next: MergedDetection, place_in_tally: Size) {
     }
   }
 
-  at = @flock.oldest_without_rival(next, edit @known)
+  at = @flock.oldest_without_rival(next, edit @store, edit @first_positions)
   spec before = @flock
-  @flock.put(at, next, place_in_tally)
-  proof putting_keeps_runs(before, @flock, at, next, @known)
+  @flock.put(at, next, index_in_tally)
+  proof putting_keeps_runs(before, @flock, at, next, @store)
   proof putting_keeps_rules(before.birds, @flock.birds, at, next, @flock.settings)
   proof putting_uses_call_once(before.birds, @flock.birds, at, next)
 }

@@ -149,7 +149,7 @@ spec fn Flock.has_busy_runs(self, busy: BusyRuns) -> Bool {
   }
 }
 
-spec fn KnownRuns.is_true_of(self, flock: Flock) -> Bool {
+spec fn RunStore.is_true_of(self, flock: Flock) -> Bool {
   (every area: Area {
     if @distant.get(area.key()) is some(runs) { flock.has_distant_runs(runs, area) }
   })
@@ -225,11 +225,11 @@ proof fn putting_keeps_runs(
   after: Flock,
   at: Int,
   next: MergedDetection,
-  known: KnownRuns,
+  store: RunStore,
 ) {
   require is_put_at(before.birds, after.birds, at, next), after.settings == before.settings
-  require known.is_true_of(before)
-  claim known.is_true_of(after)
+  require store.is_true_of(before)
+  claim store.is_true_of(after)
 }
 
 proof fn putting_keeps_rules(
