@@ -18,13 +18,14 @@ type RunStore {
   // Birds that a recorder heard too close to some time.
   busy: BusyRuns = Map(),
   // Birds that are too far from an area or busy at any of several recorders.
-  mixed: Map<MixtureKey, List<Run>> = Map(),
+  mixed: MixedRuns = Map(),
 }
 
 // By the recorder's name.
 type BusyRuns = Map<Text, List<Run>>
 
-// An area, and the names of the recorders.
+// By the area, and the names of the recorders.
+type MixedRuns = Map<MixtureKey, List<Run>>
 type MixtureKey = (AreaKey, List<Text>)
 
 // Returns a run that ends at the first bird, from `from` on, that may be near enough to the area.

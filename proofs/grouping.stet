@@ -149,16 +149,36 @@ spec fn Flock.has_busy_runs(self, busy: BusyRuns) -> Bool {
   }
 }
 
+spec fn Flock.has_mixed_runs(self, mixed: MixedRuns) -> Bool {
+  every area: Area {
+    every recorders: List<Text> {
+      if mixed.get((area.key(), recorders)) is some(runs) { @has_runs(runs, area) }
+    }
+  }
+}
+
 spec fn RunStore.is_true_of(self, flock: Flock) -> Bool {
   (every area: Area {
     if @distant.get(area.key()) is some(runs) { flock.has_distant_runs(runs, area) }
   })
     and flock.has_busy_runs(@busy)
-    and every area: Area {
-      every recorders: List<Text> {
-        if @mixed.get((area.key(), recorders)) is some(runs) { flock.has_runs(runs, area) }
-      }
-    }
+    and flock.has_mixed_runs(@mixed)
+}
+
+// The call has a rival in each bird that the search has passed, and the search's indexes are good.
+spec fn Search.is_valid(self) -> Bool {
+  @flock.is_valid()
+    and has_distinct_recorders(@call)
+    and identical(@post, @call.post().position)
+    and @area.is_finite()
+    and @area.has(@post)
+    and @borderline_birds <= @at <= @flock.birds.size
+    and (every i in 0..@at { has_rival(@flock.birds[i], @call, @flock.settings) })
+    and every i in @suspect_indexes { i < @call.detections.size }
+}
+
+spec fn Search.has_rival_in_next_bird(self) -> Bool {
+  @at < @flock.birds.size and has_rival(@flock.birds[@at], @call, @flock.settings)
 }
 
 spec fn are_all_of(birds: [Bird], species: Text) -> Bool {
