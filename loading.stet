@@ -12,48 +12,6 @@ pub data Survey {
   detections: List<Detection>,
 }
 
-// `file` is a path from the survey folder.
-pub data SurveyError { file: Text, problem: Problem }
-
-pub type Problem =
-  | bad_csv(csv.ParseError)
-  | bad_cell(csv.RecordError)
-  | line_break_in_cell(line: Int)
-  | zero_byte(line: Int)
-  | listed_twice(recorder: Text)
-  | unknown_recorder(recorder: Text)
-  | second_file(recorder: Text)
-  | no_file(recorder: Text)
-  | bad_path(recorder: Text)
-  | missing_file(recorder: Text)
-  | shared_file(first_recorder: Text, second_recorder: Text)
-  | same_file(other_path: Text)
-  | linked_file(recorder: Text)
-
-SurveyError is Shown {
-  fn text(self) -> Text {
-    reason = match @problem {
-      :bad_csv(error) => "{error}"
-      :bad_cell(error) => "{error}"
-      :line_break_in_cell(line) => "a quote runs past the end of the line, on line {line}"
-      :zero_byte(line) => "there's a zero byte, so the file may be damaged, on line {line}"
-      :listed_twice(name) => "recorder {name} is listed twice"
-      :unknown_recorder(name) => "{recorders_file} has no recorder named {name}"
-      :second_file(name) => "recorder {name} already has a detection file"
-      :no_file(name) => "recorder {name} has no detection file, which would be {name}.csv"
-      :bad_path(name) =>
-        "recorder {name} needs a path from the survey folder, with no part that's empty, . or .."
-      :missing_file(name) => "recorder {name} is given this file, but it isn't there"
-      :shared_file(first, second) => "recorders {first} and {second} can't share a file"
-      :same_file(other) => "this is the same file as {other}, so its rows would be counted twice"
-      :linked_file(name) =>
-        "recorder {name}'s file is a symbolic link, so give its real path in the column `file`"
-    }
-
-    "{@file}: {reason}"
-  }
-}
-
 type Coordinate = F64 where it.is_finite(), "has to be a finite number"
 
 data RecorderRow {
@@ -291,76 +249,6 @@ fn recorder_name_of(file: Str) -> Str? {
   (name, extension) = file.cut_last('.')
   if (try extension).equals_no_case_ascii("csv") { name } else { none }
 }
-
-// `trim_cells` doesn't allow spaces around a quoted cell. `csv.decode_with` could, but it limits a
-// row's size, so the text is repaired first.
-const spaced_quotes = csv.Leniency { trim_around_quotes: true }
-const row_options = csv.RecordOptions { trim_cells: true, allow_missing: ["file"] }
-
-fn read_rows<Row: csv.Csv + Owned>(folder: grants.Readable, file: Str) -> List<Row> {
-  // The claims about a survey's rows stop here, and take the CSV library's answer as given.
-  claim if succeeds {
-    any grants.Readable.read(_, name, _) returned bytes {
-      name == file
-        and bytes.utf8() is some(text)
-        and csv.decode<Row>(csv.repair(text, ',', spaced_quotes), ',', row_options) returns rows
-        and identical(result, rows)
-    }
-  }
-
-  // Zeros are looked for first, since they may have cut a character in two.
-  bytes = folder.read(file)
-  if bytes.find(0) is some(at) {
-    fail SurveyError { file, problem: :zero_byte(line_after(bytes[..at])) }
-  }
-
-  text = bytes.utf8() else fail io.Error { path: file, reason: :not_utf8 }
-  if first_overrun(text) is some(line) {
-    fail SurveyError { file, problem: :line_break_in_cell(line) }
-  }
-
-  csv.decode<Row>(csv.repair(text, ',', spaced_quotes), ',', row_options) catch error {
-    problem: Problem = match error {
-      csv.ParseError(parse) => :bad_csv(parse)
-      csv.RecordError(record) => :bad_cell(record)
-    }
-
-    fail SurveyError { file, problem }
-  }
-}
-
-const line_breaks = ascii_set("\n\r")
-
-// Returns the line on which the first cell starts that holds a line break. Such a cell can't be
-// told from two ditto marks, with the rows between them.
-fn first_overrun(text: Str) -> Int? {
-  var from: Size = 0
-  loop {
-    decreases text.size - from
-
-    inside = from + (try text.bytes[from..].find('"')) + 1
-    size = try text.bytes[inside..].find('"')
-    if text.bytes[inside..inside + size].find_in(line_breaks) is not none {
-      before = text.first_bytes(inside)
-      return if ends_in_quoted_cell(before) { line_after(before) } else { none }
-    }
-
-    from = inside + size + 1
-  }
-}
-
-// A quote that's out of place, as in 5" pipe, opens no cell, and has an error of its own.
-fn ends_in_quoted_cell(text: Str) -> Bool {
-  (earlier, last_line) = text.cut_last('\n')
-  _ = csv.rows(csv.repair(last_line else earlier, ',', spaced_quotes), ',') catch error {
-    return error.kind == :unclosed_quote
-  }
-
-  false
-}
-
-// Returns the number of the line that's reached by the end of these bytes.
-fn line_after(bytes: [u8]) -> Int { bytes.count(byte => byte == '\n') + 1 }
 
 // The rest of this file defines the terms that the claims use.
 
