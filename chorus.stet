@@ -12,6 +12,6 @@ import grants
 import io
 
 part detections, matching, merging, counting
-part loading, rows, errors
+part loading, ownership, rows, errors
 part rivalry, grouping, flock, territory, runs, searching, census
 part proofs/distance, proofs/merging, proofs/grouping
