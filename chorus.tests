@@ -28,42 +28,22 @@ fn described(calls: [MergedDetection]) -> List<Text> {
   calls.map(call => call.detections.map(d => "{d.recorder.name}@{d.time_ms}").sorted().join(" "))
 }
 
-// A generated survey is small and crowded, so that its detections often compete for a call.
-type Station = a | b | c | d | e
+// A layout is a small, crowded survey with its own settings, so its detections often compete for a
+// call. Its lengths are counted in grid steps, and its times in ticks, which are half of the time
+// that sound takes over a step. So whatever the scale, many pairs of detections are at the edge of
+// the range or of the window, or just past it.
+type Station = p | q | r | s | t | u | v | w
 type Species = wren | robin
-type Tick = Int where 0 <= it <= 40
-type Quarters = Int where 0 <= it <= 4
-type Row { station: Station, bird: Species, tick: Tick, quarters: Quarters }
-
-table recorder_of(station: Station) -> Frozen<Recorder> {
-  :a => recorder_at("a", 0.0, 0.0, 0, "east")
-  :b => recorder_at("b", 68.6, 0.0, 25, "east")
-  :c => recorder_at("c", 137.2, 0.0, 0, "west")
-  :d => recorder_at("d", 60.0, 80.0, 400, "west")
-  :e => recorder_at("e", 0.0, 0.0, 0, "north")
-}
-
-fn detections_of(rows: [Row]) -> List<Detection> {
-  rows.map(row => Detection {
-    recorder: recorder_of(row.station),
-    species: row.bird.name,
-    time_ms: row.tick * 25,
-    confidence: F64(row.quarters) / 4.0,
-  })
-}
-
-// A generated layout has its own settings and recorders too. Its lengths are counted in grid steps,
-// and its times in ticks, which are half of the time that sound takes over a step. So whatever the
-// scale, many pairs of detections are at the edge of the range or of the window, or just past it.
-type Post = p | q | r | s | t | u | v | w
 type Site = east | west | north
 type StepMm = Int where 1 <= it <= 200_000
 type Speed = Int where 1 <= it <= 2000
 type Steps = Int where 0 <= it <= 3
 type Ticks = Int where 0 <= it <= 12
+type QuarterTicks = Int where 0 <= it <= 16
+type Quarters = Int where 0 <= it <= 4
 type Nudge = Int where -1 <= it <= 1
-type Placing { x: Steps, y: Steps, nudge_mm: Nudge, clock_error: Ticks, site: Site }
-type Hearing { post: Post, bird: Species, time: Ticks, nudge_ms: Nudge, quarters: Quarters }
+type Placing { x: Steps, y: Steps, nudge_mm: Nudge, clock_error: QuarterTicks, site: Site }
+type Hearing { station: Station, bird: Species, time: Ticks, nudge_ms: Nudge, quarters: Quarters }
 
 type Layout {
   step_mm: StepMm,
@@ -86,12 +66,12 @@ fn Layout.settings(self) -> Settings {
 
 fn Layout.detections(self) -> List<Detection> {
   @hearings.map(hearing => {
-    placing = @placings[Int(hearing.post)]
+    placing = @placings[Int(hearing.station)]
     x_mm = Int(@origin_mm) + placing.x * @step_mm + placing.nudge_mm
     y_mm = Int(@origin_mm) - placing.y * @step_mm
     Detection {
       recorder: recorder_at(
-        hearing.post.name,
+        hearing.station.name,
         F64(x_mm) / 1000.0,
         F64(y_mm) / 1000.0,
         @ms_of(placing.clock_error) / 4,
@@ -104,7 +84,7 @@ fn Layout.detections(self) -> List<Detection> {
   })
 }
 
-fn Layout.ms_of(self, ticks: Ticks) -> Int { ticks * @step_mm / (2 * @speed_of_sound) }
+fn Layout.ms_of(self, ticks: Int) -> Int { ticks * @step_mm / (2 * @speed_of_sound) }
 
 // The rule as SPEC.md words it, for recorders at whole millimetres. It's exact, and shares nothing
 // with the package's code.

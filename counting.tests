@@ -37,13 +37,13 @@ test "a call that two sites heard counts at just one" {
 }
 
 // However the detections are grouped, these bounds follow from what the recorders heard.
-test "a species' total is between its busiest recorder's and the plain sum" (rows: List<Row>) {
-  tallied = tally(detections_of(rows), usual)
+test "a species' total is between its busiest recorder's and the plain sum" (layout: Layout) {
+  tallied = tally(layout.detections(), layout.settings())
   for bird in Species.all {
-    kept = rows.filter(row => row.bird == bird and row.quarters >= 2)
+    kept = layout.hearings.filter(heard => heard.bird == bird and heard.quarters >= layout.floor)
     total = ["east", "west", "north"].sum(site => tallied.count(site, bird.name))
     expect total <= kept.size
-    expect Station.all.all(station => total >= kept.count(row => row.station == station))
+    expect Station.all.all(station => total >= kept.count(heard => heard.station == station))
   }
 }
 

@@ -130,11 +130,6 @@ test "calls come in order of time, and then of species" {
     == ["WREN@-5", "ROBIN@9", "WREN@9"]
 }
 
-test "merging agrees with a plain version" (rows: List<Row>) {
-  heard = detections_of(rows)
-  expect merge(heard, usual) == plainly_merged(heard, usual)
-}
-
 test "merging agrees with a plain version, in any layout" (layout: Layout) {
   (heard, settings) = (layout.detections(), layout.settings())
   expect merge(heard, settings) == plainly_merged(heard, settings)
@@ -142,13 +137,13 @@ test "merging agrees with a plain version, in any layout" (layout: Layout) {
 
 test "clocks whose error is over twice the survey's length never regroup the others" (
   layout: Layout,
-  poor_posts: Set<Post>,
+  poor_stations: Set<Station>,
 ) {
   (heard, settings) = (layout.detections(), layout.settings())
   poor_error_ms = 2 * layout.ms_of(12) + 3
   var good = List<Detection>(), all = List<Detection>()
   for at, hearing in layout.hearings {
-    if poor_posts.has(hearing.post) {
+    if poor_stations.has(hearing.station) {
       all.push(heard[at].with_clock_error(poor_error_ms))
     } else {
       good.push(heard[at])
@@ -207,13 +202,6 @@ test "if every clock has the same error, detections are taken in order of time" 
   heard = layout.detections().map(d => d.with_clock_error(layout.ms_of(error)))
   by_time = heard.sorted_by(d => (d.time_ms, d.recorder.name[..], 1.0 - d.confidence))
   expect merge(heard, layout.settings()) == plainly_merged_in_order(by_time, layout.settings())
-}
-
-test "the order of the input makes no difference" (rows: List<Row>, seed: u32) {
-  heard = detections_of(rows)
-  var shuffled = copy heard, rng = random.new(seed)
-  rng.shuffle(edit shuffled)
-  expect merge(shuffled, usual) == merge(heard, usual)
 }
 
 test "the order of the input makes no difference, in any layout" (layout: Layout, seed: u32) {
