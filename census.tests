@@ -9,7 +9,7 @@ test "a bird counts at the site with the most of its calls, or else at the first
   expect call_times(most.counted) == ["1000 11000 21000"] and most.doubtful.is_empty()
   expect most.counted[0].posts() == ["a", "b"] and most.counted[0].site() == "oak"
   expect most.count("oak", "WREN") == 1 and most.count("ash", "WREN") == 0
-  expect most.described() == ["oak WREN 1"]
+  expect described_counts(most.counts) == ["oak WREN 1"]
 
   tied = census_of(later)
   expect tied.count("ash", "WREN") == 1 and tied.count("oak", "WREN") == 0
@@ -21,12 +21,12 @@ test "a species can have a territory width of its own" {
   heard = cuckoos.map(d => d.as_species("CUCKOO")) + [wren(a, 50_000), wren(c, 60_000)]
   tallied = tally(heard, usual)
   expect species_of(census(tallied, every_bird).counted) == ["CUCKOO", "CUCKOO", "WREN", "WREN"]
-  expect census(tallied, every_bird).described() == ["oak CUCKOO 2", "oak WREN 2"]
+  expect described_counts(census(tallied, every_bird).counts) == ["oak CUCKOO 2", "oak WREN 2"]
 
   wide = BirdSettings { ..every_bird, territory_width_m: 500 }
   birds = census(tallied, every_bird, Map.of_pairs([("CUCKOO", wide)]))
   expect species_of(birds.counted) == ["CUCKOO", "WREN", "WREN"]
-  expect birds.described() == ["oak CUCKOO 1", "oak WREN 2"]
+  expect described_counts(birds.counts) == ["oak CUCKOO 1", "oak WREN 2"]
 }
 
 test "a bird with too few calls for its species is doubtful" {
@@ -34,11 +34,11 @@ test "a bird with too few calls for its species is doubtful" {
   tallied = tally(wrens(a, [1000, 11_000]) + [wren(a, 1500).as_species("ROBIN")], usual)
   strict = census(tallied, usual_birds)
   expect species_of(strict.counted) == ["WREN"] and species_of(strict.doubtful) == ["ROBIN"]
-  expect strict.described() == ["oak WREN 1"] and strict.count("oak", "ROBIN") == 0
+  expect described_counts(strict.counts) == ["oak WREN 1"] and strict.count("oak", "ROBIN") == 0
 
   lenient = census(tallied, usual_birds, Map.of_pairs([("ROBIN", every_bird), ("OWL", every_bird)]))
   expect species_of(lenient.counted) == ["WREN", "ROBIN"] and lenient.doubtful.is_empty()
-  expect lenient.described() == ["oak ROBIN 1", "oak WREN 1"]
+  expect described_counts(lenient.counts) == ["oak ROBIN 1", "oak WREN 1"]
 }
 
 test "a stray detection splits a bird if it comes first, and is doubtful if it comes last" {

@@ -24,7 +24,7 @@ fn Detection.with_clock_error(self, clock_error_ms: ClockErrorMs) -> Detection {
 }
 
 // Describes each call by its detections, as in "a@0 b@40".
-fn described(calls: [MergedDetection]) -> List<Text> {
+fn described_calls(calls: [MergedDetection]) -> List<Text> {
   calls.map(call => call.detections.map(d => "{d.recorder.name}@{d.time_ms}").sorted().join(" "))
 }
 
@@ -169,8 +169,9 @@ fn call_times(birds: [Bird]) -> List<Text> {
   birds.map(bird => bird.calls.map(call => "{call.time_ms()}").join(" "))
 }
 
-fn Census.described(self) -> List<Text> {
-  @counts.map(((site, species), birds) => "{site} {species} {birds}")
+// Describes each count, as in "oak WREN 2".
+fn described_counts(counts: Map<(Text, Text), Int>) -> List<Text> {
+  counts.map(((site, species), count) => "{site} {species} {count}")
 }
 
 // The rule for rivals as README.md words it, for recorders at whole millimetres. It shares nothing
@@ -216,14 +217,20 @@ fn plain_birds(calls: [MergedDetection], settings_of: fn(Str) -> BirdSettings) -
 }
 
 // Bird settings on a layout's own scale, so that many pairs of calls are at the edge of one.
-type Habits { width: Steps, gap: Ticks, nudge_ms: Nudge, spare_calls: Steps }
+type Habits { width: Steps, gap: Ticks, nudge_ms: Nudge, least_calls: FewCalls }
+type FewCalls = Int where 1 <= it <= 4
 
 fn Layout.bird_settings(self, habits: Habits) -> BirdSettings {
   BirdSettings {
     territory_width_m: Metres.units(habits.width * @step_mm),
     song_gap_ms: max(@ms_of(habits.gap) + habits.nudge_ms, 0),
-    least_calls: 1 + habits.spare_calls,
+    least_calls: habits.least_calls,
   }
+}
+
+fn expect_plain_birds(calls: [MergedDetection], settings: BirdSettings) {
+  expect group(calls, settings, Map()).map(bird => bird.plain())
+    == plain_birds(calls, _ => settings)
 }
 
 fn expect_plain_census(tallied: Tally, for_wrens: BirdSettings, for_robins: BirdSettings) {
@@ -246,7 +253,7 @@ fn expect_plain_census(tallied: Tally, for_wrens: BirdSettings, for_robins: Bird
   actual = census(tallied, for_wrens, Map.of_pairs([("robin", for_robins)]))
   expect actual.counted.map(bird => bird.plain()) == counted
   expect actual.doubtful.map(bird => bird.plain()) == doubtful
-  expect actual.described() == counts
+  expect described_counts(actual.counts) == counts
 }
 
 // How a recorder's GPS fix moves. It stays within 2 m of the recorder, each way.

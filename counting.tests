@@ -2,7 +2,7 @@ test "a detection below the floor is set aside, and one exactly at it is kept" {
   a = recorder_at("a", 0.0)
   b = recorder_at("b", 10.0)
   tallied = tally([wren(a, 9000, 0.499), wren(a, 0, 0.5), wren(b, 0, 0.1)], usual)
-  expect described(tallied.merged) == ["a@0"]
+  expect described_calls(tallied.merged) == ["a@0"]
   expect tallied.set_aside == [wren(a, 9000, 0.499), wren(b, 0, 0.1)]
   expect tallied.count("wood", "WREN") == 1
 }
@@ -18,8 +18,7 @@ test "counts are in order of site, and then of species" {
   ash = recorder_at("b", 500.0, site: "ash")
   robin = Detection { ..wren(oak, 5000), species: "ROBIN" }
   counts = tally([wren(oak, 0), wren(oak, 2000), robin, wren(ash, 7000)], usual).counts
-  expect counts.map(((site, species), calls) => "{site} {species} {calls}")
-    == ["ash WREN 1", "oak ROBIN 1", "oak WREN 2"]
+  expect described_counts(counts) == ["ash WREN 1", "oak ROBIN 1", "oak WREN 2"]
 }
 
 test "a call that two sites heard counts at just one" {

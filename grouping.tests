@@ -113,17 +113,18 @@ fn wandering_triangle(
   })
 }
 
+// The territory width is 100 m.
+type SideMetres = Int where 93 <= it <= 105
+
 test "grouping agrees with a plain version, if GPS fixes wander across the territory's edge" (
   wander: Wander,
-  extra_m: Ticks,
+  side_m: SideMetres,
   is_coarse: Bool,
   seed: u32,
 ) {
-  heard =
-    wandering_triangle(F64(93 + extra_m), 150, wander, if is_coarse { 0.5 } else { 0.001 }, seed)
+  heard = wandering_triangle(F64(side_m), 150, wander, if is_coarse { 0.5 } else { 0.001 }, seed)
   calls = tally(heard, usual).merged
-  expect group(calls, usual_birds, Map()).map(bird => bird.plain())
-    == plain_birds(calls, _ => usual_birds)
+  expect_plain_birds(calls, usual_birds)
 }
 
 test "GPS fixes don't stall the census, however they wander and however near the territory's edge" {

@@ -385,13 +385,14 @@ table Scrap | text: Str {
   digit     | "7"
 }
 
-type Damage { at: u8, lost_bytes: Repeats, scrap: Scrap }
+type LostBytes = Int where 0 <= it <= 2
+type Damage { at: u8, lost_bytes: LostBytes, scrap: Scrap }
 
 test "a damaged file is refused, or has a detection for each line" (damages: List<Damage>) {
   var rows = "ROBIN,12040,0.94\r\nWREN, 15310, 0.71\n,,\n\nBLACKBIRD,-31200,1\n"
   for Damage { at, lost_bytes, scrap } in damages {
     from = at % (rows.size + 1)
-    rows = "{rows[..from]}{scrap.text}{rows[min(from + lost_bytes - 1, rows.size)..]}"
+    rows = "{rows[..from]}{scrap.text}{rows[min(from + lost_bytes, rows.size)..]}"
   }
 
   Fs.write_file("survey/b.csv", detections_header + rows)
@@ -447,7 +448,15 @@ table Note | text: Str         | is_whole: Bool {
   opened   | `"faint, ""far""` | false
 }
 
-type NotedFile { is_the_list: Bool, heading: Note, notes: List<Note>, column: Steps, is_crlf: Bool }
+type Column = Int where 0 <= it <= 3
+
+type NotedFile {
+  is_the_list: Bool,
+  heading: Note,
+  notes: List<Note>,
+  column: Column,
+  is_crlf: Bool,
+}
 
 fn NotedFile.name(self) -> Str {
   if @is_the_list { "recorders.csv" } else { "a.csv" }
@@ -876,7 +885,8 @@ test "a file that's named after its recorder can't be a link, but a path can pas
 
 // The ways in which a recorder can come by the rows on a card.
 type Route = own_path | linked_folder | hard_link | symbolic_link | duplicate
-type Source { card: Steps, route: Route, is_given: Bool }
+type Card = Int where 0 <= it <= 3
+type Source { card: Card, route: Route, is_given: Bool }
 type Sources = List<Source> where it.size <= 4
 
 // Makes the recorder's file, and returns its cell in the column `file`.

@@ -21,7 +21,7 @@ test "a chain of neighbours doesn't join recorders that are out of range" {
     wren(recorder_at("c", 160.0), 20),
   ]
 
-  expect described(merge(heard, usual)) == ["a@0 b@10", "c@20"]
+  expect described_calls(merge(heard, usual)) == ["a@0 b@10", "c@20"]
 }
 
 test "a detection has to be within the window of every member, and not just the first" {
@@ -32,7 +32,7 @@ test "a detection has to be within the window of every member, and not just the 
     wren(recorder_at("c", 81.0), 200),
   ]
 
-  expect described(merge(heard, usual)) == ["a@0 b@50", "c@200"]
+  expect described_calls(merge(heard, usual)) == ["a@0 b@50", "c@200"]
 }
 
 test "the notes of a quick song are paired in order" {
@@ -40,7 +40,7 @@ test "the notes of a quick song are paired in order" {
   a = recorder_at("a", 0.0)
   b = recorder_at("b", 68.6)
   heard = [wren(a, 0), wren(a, 150), wren(b, 190), wren(b, 340)]
-  expect described(merge(heard, usual)) == ["a@0 b@190", "a@150 b@340"]
+  expect described_calls(merge(heard, usual)) == ["a@0 b@190", "a@150 b@340"]
 }
 
 test "perfect clocks need an error of 1, since times are rounded to the millisecond" {
@@ -52,7 +52,7 @@ test "perfect clocks need an error of 1, since times are rounded to the millisec
 
 test "a row that's repeated is two calls" {
   twice = wren(recorder_at("a", 0.0), 7)
-  expect described(merge([twice, twice], usual)) == ["a@7", "a@7"]
+  expect described_calls(merge([twice, twice], usual)) == ["a@7", "a@7"]
 }
 
 test "of a recorder's two rows at one time, the more confident joins the call" {
@@ -75,7 +75,7 @@ test "of two recorders at one time, the first by name joins the call" {
     wren(recorder_at("b", 80.0), 90, 0.6),
   ]
 
-  expect described(merge(heard, usual)) == ["a@0 b@90", "c@90"]
+  expect described_calls(merge(heard, usual)) == ["a@0 b@90", "c@90"]
 }
 
 test "a poor clock's detection still finds its call after many others have passed" {
@@ -83,7 +83,7 @@ test "a poor clock's detection still finds its call after many others have passe
   far = recorder_at("far", 5000.0)
   var heard = List.filled_by(50, i => wren(far, 1000 * (i + 1)))
   heard.append([wren(poor, 0), wren(recorder_at("near", 10.0), 59_000)])
-  calls = described(merge(heard, usual))
+  calls = described_calls(merge(heard, usual))
   expect calls.size == 51 and calls[0] == "near@59000 poor@0"
 }
 
@@ -95,22 +95,23 @@ test "a poor clock doesn't split two calls that the good clocks agree on" {
     wren(recorder_at("p", 60.0, clock_error_ms: 2000), 101_050),
   ]
 
-  expect described(merge(heard, usual)) == ["a@100000 b@100100", "p@101050 q@101000"]
+  expect described_calls(merge(heard, usual)) == ["a@100000 b@100100", "p@101050 q@101000"]
 }
 
 test "a poor clock's detection joins a call from either end of its window, and no further" {
   a = wren(recorder_at("a", 0.0, clock_error_ms: 10), 100_000)
   b = wren(recorder_at("b", 60.0, clock_error_ms: 10), 100_100)
   p = recorder_at("p", 30.0, clock_error_ms: 60_000)
-  expect described(merge([a, b, wren(p, 160_097)], usual)) == ["a@100000 b@100100 p@160097"]
-  expect described(merge([a, b, wren(p, 40_003)], usual)) == ["a@100000 b@100100 p@40003"]
-  expect described(merge([a, b, wren(p, 160_098)], usual)) == ["a@100000 b@100100", "p@160098"]
+  expect described_calls(merge([a, b, wren(p, 160_097)], usual)) == ["a@100000 b@100100 p@160097"]
+  expect described_calls(merge([a, b, wren(p, 40_003)], usual)) == ["a@100000 b@100100 p@40003"]
+  expect described_calls(merge([a, b, wren(p, 160_098)], usual))
+    == ["a@100000 b@100100", "p@160098"]
 }
 
 test "a poor clock's detection joins the oldest call, even if another is nearer in time" {
   a = recorder_at("a", 0.0, clock_error_ms: 10)
   p = recorder_at("p", 30.0, clock_error_ms: 60_000)
-  expect described(merge([wren(a, 1000), wren(a, 5000), wren(p, 4900)], usual))
+  expect described_calls(merge([wren(a, 1000), wren(a, 5000), wren(p, 4900)], usual))
     == ["a@1000 p@4900", "a@5000"]
 }
 
@@ -119,8 +120,8 @@ test "of two detections that could have happened equally late, the first by name
   a = wren(recorder_at("a", 0.0, clock_error_ms: 10), 1040)
   b = wren(recorder_at("b", 60.0), 1000)
   c = recorder_at("c", 120.0, clock_error_ms: 50)
-  expect described(merge([a, b, wren(c, 1000)], usual)) == ["a@1040 b@1000", "c@1000"]
-  expect described(merge([a, b, wren(c, 999)], usual)) == ["b@1000 c@999", "a@1040"]
+  expect described_calls(merge([a, b, wren(c, 1000)], usual)) == ["a@1040 b@1000", "c@1000"]
+  expect described_calls(merge([a, b, wren(c, 999)], usual)) == ["b@1000 c@999", "a@1040"]
 }
 
 test "calls come in order of time, and then of species" {
@@ -156,7 +157,7 @@ test "clocks whose error is over twice the survey's length never regroup the oth
     if detections.is_empty() { none } else { MergedDetection { detections } }
   })
 
-  expect described(good_parts).sorted() == described(merge(good, settings)).sorted()
+  expect described_calls(good_parts).sorted() == described_calls(merge(good, settings)).sorted()
 }
 
 // Birds sing every two seconds or so, in a 5 by 5 grid of recorders that are 60 m apart, and a song
@@ -234,7 +235,7 @@ test "a call that's out of one recorder's range is still open to another of the 
     wren(recorder_at("b", 0.0, 50.0), 20),
   ]
 
-  expect described(merge(heard, usual)) == ["a@0 b@20", "b@10"]
+  expect described_calls(merge(heard, usual)) == ["a@0 b@20", "b@10"]
 }
 
 test "a call that's too early for one recorder is still open to a poorer clock of the same name" {
@@ -244,7 +245,7 @@ test "a call that's too early for one recorder is still open to a poorer clock o
     wren(recorder_at("b", 0.0, clock_error_ms: 2000), 1500),
   ]
 
-  expect described(merge(heard, usual)) == ["a@0 b@1500", "b@1000"]
+  expect described_calls(merge(heard, usual)) == ["a@0 b@1500", "b@1000"]
 }
 
 // If each row were tried against every call before it, this would run out of time.

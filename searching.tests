@@ -28,7 +28,7 @@ fn crowded_settings(habits: Habits) -> BirdSettings {
   BirdSettings {
     territory_width_m: Metres.units(40_000 * habits.width),
     song_gap_ms: max(500 * habits.gap + habits.nudge_ms, 0),
-    least_calls: 1 + habits.spare_calls,
+    least_calls: habits.least_calls,
   }
 }
 
@@ -49,11 +49,68 @@ test "grouping agrees with a plain version, even if a recorder's times go backwa
   var calls = tally(crowded_survey(seed), usual).merged, rng = random.new(seed)
   rng.shuffle(edit calls)
   settings = crowded_settings(habits)
-  expect group(calls, settings, Map()).map(bird => bird.plain())
-    == plain_birds(calls, _ => settings)
+  expect_plain_birds(calls, settings)
 }
 
-// The rest run out of time if each call is tried against the birds one by one.
+// Five posts, in a cross, hear songs at random times. The stuck clocks stand around the middle one,
+// on each arm in turn. They may creep, and are so poor that they join any call in range.
+fn survey_with_stuck_clocks(clocks: Size, songs: Size, seed: u32) -> List<Detection> {
+  var rng = random.new(seed)
+  arms = [(1.0, 0.0), (-1.0, 0.0), (0.0, 1.0), (0.0, -1.0), (0.0, 0.0)]
+  posts = List.filled_by(5, i => recorder_at("r{i}", 90.1 * arms[i].0, 90.1 * arms[i].1, 20))
+  var heard = List.filled_by(songs, _ => wren(posts[rng.below(5)], rng.below(1000 * songs)))
+  for i in 0..clocks {
+    (arm, out_m) = (arms[i % 4], F64(rng.between(30, 50)))
+    stuck = recorder_at("s{i}", out_m * arm.0, out_m * arm.1, 86_400_000)
+    (start_ms, spread_ms) = (rng.between(-5000, 5000), [1, 1, 1900][rng.below(3)])
+    heard.append(
+      List.filled_by(songs * 3 / 4, _ => wren(stuck, start_ms + rng.below(spread_ms), 0.6))
+    )
+  }
+
+  heard
+}
+
+type StuckClocks = Int where 0 <= it <= 12
+
+test "grouping agrees with a plain version, however many clocks are stuck" (
+  clocks: StuckClocks,
+  seed: u32,
+  habits: Habits,
+) {
+  settings = crowded_settings(habits)
+  calls = tally(survey_with_stuck_clocks(clocks, 90, seed), usual).merged
+  expect_plain_birds(calls, settings)
+}
+
+// The stuck clocks stay where they are, since merging is slow if a poor clock moves.
+fn with_fixes(heard: [Detection], wander: Wander, step_m: F64, seed: u32) -> List<Detection> {
+  var rng = random.new(seed)
+  List.filled_by(heard.size, i => {
+    if heard[i].recorder.clock_error_ms > 1000 { return heard[i] }
+    heard[i].with_fix(wander, F64(i) / F64(heard.size), step_m, edit rng)
+  })
+}
+
+type FewStuckClocks = Int where 0 <= it <= 3
+
+// The posts are 90.1 m from the middle one, so their fixes are on both sides of the width.
+type WidthMetres = Int where 88 <= it <= 91
+
+test "grouping agrees with a plain version, with stuck clocks and GPS" (
+  clocks: FewStuckClocks,
+  wander: Wander,
+  width_m: WidthMetres,
+  seed: u32,
+) {
+  settings = BirdSettings { ..usual_birds, territory_width_m: Metres.units(1000 * width_m) }
+  heard = with_fixes(survey_with_stuck_clocks(clocks, 400, seed), wander, 0.001, seed)
+  calls = tally(heard, usual).merged
+  expect_plain_birds(calls, settings)
+}
+
+// The rest of these tests run out of time if each call is tried against the birds one by one.
+
 const rows = 150_000
 
 test "a clock that sticks, or nearly does, doesn't stall the census" {
@@ -115,36 +172,6 @@ test "two stuck clocks don't stall the census if their birds alternate" {
   }
 }
 
-// Five posts, in a cross, hear songs at random times. The stuck clocks stand around the middle one,
-// on each arm in turn. They may creep, and are so poor that they join any call in range.
-fn survey_with_stuck_clocks(clocks: Size, songs: Size, seed: u32) -> List<Detection> {
-  var rng = random.new(seed)
-  arms = [(1.0, 0.0), (-1.0, 0.0), (0.0, 1.0), (0.0, -1.0), (0.0, 0.0)]
-  posts = List.filled_by(5, i => recorder_at("r{i}", 90.1 * arms[i].0, 90.1 * arms[i].1, 20))
-  var heard = List.filled_by(songs, _ => wren(posts[rng.below(5)], rng.below(1000 * songs)))
-  for i in 0..clocks {
-    (arm, out_m) = (arms[i % 4], F64(rng.between(30, 50)))
-    stuck = recorder_at("s{i}", out_m * arm.0, out_m * arm.1, 86_400_000)
-    (start_ms, spread_ms) = (rng.between(-5000, 5000), [1, 1, 1900][rng.below(3)])
-    heard.append(
-      List.filled_by(songs * 3 / 4, _ => wren(stuck, start_ms + rng.below(spread_ms), 0.6))
-    )
-  }
-
-  heard
-}
-
-test "a census agrees with a plain version, however many clocks are stuck" (
-  clocks: Ticks,
-  seed: u32,
-  habits: Habits,
-) {
-  settings = crowded_settings(habits)
-  calls = tally(survey_with_stuck_clocks(clocks, 90, seed), usual).merged
-  expect group(calls, settings, Map()).map(bird => bird.plain())
-    == plain_birds(calls, _ => settings)
-}
-
 test "stuck clocks don't stall the census, however many there are and wherever they stand" {
   birds = census_of(survey_with_stuck_clocks(each(2, 3, 4, 8), 80_000, u32(each(0..3))))
   expect birds.counted.size + birds.doubtful.size >= 60_000
@@ -157,29 +184,6 @@ test "a distant stuck clock doesn't stall the census of a recorder with GPS" {
     + List.filled_by(rows, i => wren(b, 3000 * i).with_fix(:scatter, 0.0, 1e-9, edit rng))
   birds = census_of(heard)
   expect birds.counted.map(bird => bird.calls.size) == [rows] and birds.doubtful.size == rows
-}
-
-// The stuck clocks stay where they are, since merging is slow if a poor clock moves.
-fn with_fixes(heard: [Detection], wander: Wander, step_m: F64, seed: u32) -> List<Detection> {
-  var rng = random.new(seed)
-  List.filled_by(heard.size, i => {
-    if heard[i].recorder.clock_error_ms > 1000 { return heard[i] }
-    heard[i].with_fix(wander, F64(i) / F64(heard.size), step_m, edit rng)
-  })
-}
-
-// The posts are 90.1 m from the middle one, so their fixes are on both sides of the width.
-test "a census agrees with a plain version, with stuck clocks and GPS" (
-  clocks: Steps,
-  wander: Wander,
-  extra_m: Steps,
-  seed: u32,
-) {
-  settings = BirdSettings { ..usual_birds, territory_width_m: Metres.units(1000 * (88 + extra_m)) }
-  heard = with_fixes(survey_with_stuck_clocks(clocks, 400, seed), wander, 0.001, seed)
-  calls = tally(heard, usual).merged
-  expect group(calls, settings, Map()).map(bird => bird.plain())
-    == plain_birds(calls, _ => settings)
 }
 
 test "stuck clocks and GPS don't stall the census together, however the fixes wander" {
