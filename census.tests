@@ -1,4 +1,10 @@
 import random
+import ./tests/helpers/builders {
+  as_species, census_of, every_bird, in_ash, in_oak, recorder_at, usual, usual_birds, wren, wrens,
+}
+import ./tests/helpers/descriptions { call_times, described_counts }
+import ./tests/helpers/generators { Habits, Layout }
+import ./tests/helpers/models { whole_mm }
 
 fn species_of(birds: [Bird]) -> List<Text> { birds.map(bird => copy bird.species()) }
 
@@ -18,7 +24,7 @@ test "a bird counts at the site with the most of its calls, or else at the first
 test "a species can have a territory width of its own" {
   (a, b, c) = (in_oak("a", 0.0), in_oak("b", 80.0), in_oak("c", 160.0))
   cuckoos = [wren(a, 1000, 0.9), wren(b, 1200, 0.8), wren(c, 1430, 0.6)]
-  heard = cuckoos.map(d => d.as_species("CUCKOO")) + [wren(a, 50_000), wren(c, 60_000)]
+  heard = cuckoos.map(d => as_species(d, "CUCKOO")) + [wren(a, 50_000), wren(c, 60_000)]
   tallied = tally(heard, usual)
   expect species_of(census(tallied, every_bird).counted) == ["CUCKOO", "CUCKOO", "WREN", "WREN"]
   expect described_counts(census(tallied, every_bird).counts) == ["oak CUCKOO 2", "oak WREN 2"]
@@ -31,7 +37,7 @@ test "a species can have a territory width of its own" {
 
 test "a bird with too few calls for its species is doubtful" {
   a = in_oak("a", 0.0)
-  tallied = tally(wrens(a, [1000, 11_000]) + [wren(a, 1500).as_species("ROBIN")], usual)
+  tallied = tally(wrens(a, [1000, 11_000]) + [as_species(wren(a, 1500), "ROBIN")], usual)
   strict = census(tallied, usual_birds)
   expect species_of(strict.counted) == ["WREN"] and species_of(strict.doubtful) == ["ROBIN"]
   expect described_counts(strict.counts) == ["oak WREN 1"] and strict.count("oak", "ROBIN") == 0

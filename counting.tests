@@ -1,3 +1,8 @@
+import ./tests/helpers/builders { recorder_at, usual, wren }
+import ./tests/helpers/descriptions { described_calls, described_counts }
+import ./tests/helpers/generators { Layout, Species, Station }
+import ./tests/helpers/models { plain_post, plainly_merged }
+
 test "a detection below the floor is set aside, and one exactly at it is kept" {
   a = recorder_at("a", 0.0)
   b = recorder_at("b", 10.0)
@@ -57,13 +62,12 @@ test "a tally agrees with a plain version, in any layout" (layout: Layout) {
   var counts = List<(Text, Text, Int)>()
   for site in ["east", "north", "west"] {
     for species in ["robin", "wren"] {
-      count =
-        calls.count(call => plain_post(call).site == site and call.detections[0].species == species)
+      count = calls.count(call => plain_post(call).site == site and call[0].species == species)
       if count > 0 { counts.push((site, species, count)) }
     }
   }
 
   tallied = tally(heard, settings)
-  expect tallied.merged == calls and tallied.set_aside == set_aside
+  expect detections_in(tallied.merged) == calls and tallied.set_aside == set_aside
   expect tallied.counts.map(((site, species), count) => (site, species, count)) == counts
 }

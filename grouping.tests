@@ -1,4 +1,9 @@
 import random
+import ./tests/helpers/builders {
+  census_of, every_bird, in_ash, in_oak, recorder_at, usual, usual_birds, wren, wrens,
+}
+import ./tests/helpers/descriptions { call_times }
+import ./tests/helpers/generators { Wander, with_fix }
 
 test "a bird's posts are at most the territory width apart" {
   heard = wrens(in_oak("b", 100.0), [1000, 31_000])
@@ -109,7 +114,7 @@ fn wandering_triangle(
     recorder_at("c", side_m / 2.0, (side_m * 0.866).round()),
   ]
   List.filled_by(songs, i => {
-    wren(corners[i % 3], 6000 * i).with_fix(wander, F64(i) / F64(songs), step_m, edit rng)
+    with_fix(wren(corners[i % 3], 6000 * i), wander, F64(i) / F64(songs), step_m, edit rng)
   })
 }
 

@@ -1,5 +1,8 @@
 import file_details
 import system { FakeDisk }
+import ./tests/helpers/builders { recorder_at, usual, usual_birds, wren }
+import ./tests/helpers/descriptions { call_times }
+import ./tests/helpers/generators { Habits, Layout }
 
 const recorders_header = "recorder,site,x_m,y_m,clock_error_ms\n"
 const detections_header = "species,time_ms,confidence\n"

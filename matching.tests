@@ -1,3 +1,5 @@
+import ./tests/helpers/builders { recorder_at, usual, wren }
+
 test "the window is the travel time plus both clocks' errors, in either direction" {
   // Sound takes 200 ms to cross 68.6 m.
   a = recorder_at("a", 0.0, clock_error_ms: 10)

@@ -1,4 +1,8 @@
 import random
+import ./tests/helpers/builders { in_oak, recorder_at, usual, with_clock_error, wren }
+import ./tests/helpers/descriptions { described_calls }
+import ./tests/helpers/generators { Layout, Station, Ticks }
+import ./tests/helpers/models { plainly_merged, plainly_merged_in_order, whole_mm }
 
 test "a call that three recorders heard is one merged detection" {
   heard = [
@@ -133,7 +137,7 @@ test "calls come in order of time, and then of species" {
 
 test "merging agrees with a plain version, in any layout" (layout: Layout) {
   (heard, settings) = (layout.detections(), layout.settings())
-  expect merge(heard, settings) == plainly_merged(heard, settings)
+  expect detections_in(merge(heard, settings)) == plainly_merged(heard, settings)
 }
 
 test "clocks whose error is over twice the survey's length never regroup the others" (
@@ -145,7 +149,7 @@ test "clocks whose error is over twice the survey's length never regroup the oth
   var good = List<Detection>(), all = List<Detection>()
   for at, hearing in layout.hearings {
     if poor_stations.has(hearing.station) {
-      all.push(heard[at].with_clock_error(poor_error_ms))
+      all.push(with_clock_error(heard[at], poor_error_ms))
     } else {
       good.push(heard[at])
       all.push(heard[at])
@@ -200,9 +204,10 @@ test "if every clock has the same error, detections are taken in order of time" 
   layout: Layout,
   error: Ticks,
 ) {
-  heard = layout.detections().map(d => d.with_clock_error(layout.ms_of(error)))
+  heard = layout.detections().map(d => with_clock_error(d, layout.ms_of(error)))
   by_time = heard.sorted_by(d => (d.time_ms, d.recorder.name[..], 1.0 - d.confidence))
-  expect merge(heard, layout.settings()) == plainly_merged_in_order(by_time, layout.settings())
+  expect detections_in(merge(heard, layout.settings()))
+    == plainly_merged_in_order(by_time, layout.settings())
 }
 
 test "the order of the input makes no difference, in any layout" (layout: Layout, seed: u32) {

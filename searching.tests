@@ -1,4 +1,6 @@
 import random
+import ./tests/helpers/builders { census_of, in_oak, recorder_at, usual, usual_birds, wren }
+import ./tests/helpers/generators { Habits, Wander, with_fix }
 
 // Twelve recorders, 40 m apart, hear so many songs that runs of birds are long and often resumed.
 // Their clocks may be poor, and may stick, tick coarsely or creep.
@@ -88,7 +90,7 @@ fn with_fixes(heard: [Detection], wander: Wander, step_m: F64, seed: u32) -> Lis
   var rng = random.new(seed)
   List.filled_by(heard.size, i => {
     if heard[i].recorder.clock_error_ms > 1000 { return heard[i] }
-    heard[i].with_fix(wander, F64(i) / F64(heard.size), step_m, edit rng)
+    with_fix(heard[i], wander, F64(i) / F64(heard.size), step_m, edit rng)
   })
 }
 
@@ -181,7 +183,7 @@ test "a distant stuck clock doesn't stall the census of a recorder with GPS" {
   var rng = random.new(1)
   b = in_oak("b", 500.0)
   heard = List.filled(rows, wren(in_oak("a", 0.0), -1))
-    + List.filled_by(rows, i => wren(b, 3000 * i).with_fix(:scatter, 0.0, 1e-9, edit rng))
+    + List.filled_by(rows, i => with_fix(wren(b, 3000 * i), :scatter, 0.0, 1e-9, edit rng))
   birds = census_of(heard)
   expect birds.counted.map(bird => bird.calls.size) == [rows] and birds.doubtful.size == rows
 }
