@@ -1,10 +1,12 @@
 #!/bin/sh
-# Runs the demo on real folders: its own survey, links that lead out of one, and a large one.
+# Runs the demo on real folders: its own survey, some that are refused, and some large ones.
 set -e
 
 work=$(mktemp -d)
 trap 'rm -rf "$work"' EXIT
 stet build demo/main.stet -o "$work/demo"
+
+## The demo's own survey
 
 "$work/demo" demo/survey > "$work/out"
 diff - "$work/out" <<END
@@ -25,49 +27,57 @@ Oak Wood: 1 bird of ROBIN
 Oak Wood: 1 bird of WREN
 END
 
-# The file outside is a valid one, so only the link or the folder's boundary can stop it being read.
-for refusal in "r1.csv:symbolic link" "recorders.csv:denied"; do
-  file=${refusal%:*}
-  for target in "../$file" "$work/$file"; do
-    rm -rf "$work/survey"
-    cp -R demo/survey "$work/survey"
-    mv "$work/survey/$file" "$work/$file"
-    ln -s "$target" "$work/survey/$file"
-    status=0
-    "$work/demo" "$work/survey" > "$work/out" 2> "$work/error" || status=$?
-    [ "$status" = 1 ]
-    [ ! -s "$work/out" ]
-    grep "$file.*${refusal#*:}" "$work/error"
-  done
-done
+## Surveys that are refused
 
-# A given path can't lead out either, by itself or through a linked folder.
-rm -rf "$work/survey"
-mkdir "$work/survey"
-ln -s .. "$work/survey/up"
-refused_with() {
-  printf 'recorder,site,x_m,y_m,clock_error_ms,file\nr1,wood,0,0,0,%s\n' "$1" \
-    > "$work/survey/recorders.csv"
+# Makes $work/survey a fresh copy of the demo's.
+copy_survey() {
+  rm -rf "$work/survey"
+  cp -R demo/survey "$work/survey"
+}
+
+# Expects the demo to print nothing for $work/survey, and to fail with an error that matches $1.
+expect_refusal() {
   status=0
   "$work/demo" "$work/survey" > "$work/out" 2> "$work/error" || status=$?
   [ "$status" = 1 ]
   [ ! -s "$work/out" ]
-  grep "$1.*$2" "$work/error"
+  grep "$1" "$work/error"
 }
 
-refused_with ../r1.csv "recorder r1 needs a path"
-refused_with "$work/r1.csv" "recorder r1 needs a path"
-refused_with up/r1.csv denied
-refused_with card1/r1.csv "recorder r1 is given this file, but it isn't there"
-
-# Nor can one file be read twice, through a hard link.
-rm -rf "$work/survey"
-cp -R demo/survey "$work/survey"
+# One file can't be read twice, through a hard link.
+copy_survey
 ln -f "$work/survey/r1.csv" "$work/survey/r2.csv"
-status=0
-"$work/demo" "$work/survey" > "$work/out" 2> "$work/error" || status=$?
-[ "$status" = 1 ]
-grep "r2.csv: this is the same file as r1.csv" "$work/error"
+expect_refusal "r2.csv: this is the same file as r1.csv"
+
+# A symbolic link can't lead out of the folder. The file outside is a valid one, so only the link
+# or the folder's boundary can stop it being read.
+for refusal in "r1.csv:symbolic link" "recorders.csv:denied"; do
+  file=${refusal%:*}
+  for target in "../$file" "$work/$file"; do
+    copy_survey
+    mv "$work/survey/$file" "$work/$file"
+    ln -s "$target" "$work/survey/$file"
+    expect_refusal "$file.*${refusal#*:}"
+  done
+done
+
+# Gives the survey's only recorder the path $1, and expects it to be refused for the reason $2.
+expect_path_refused() {
+  printf 'recorder,site,x_m,y_m,clock_error_ms,file\nr1,wood,0,0,0,%s\n' "$1" \
+    > "$work/survey/recorders.csv"
+  expect_refusal "$1.*$2"
+}
+
+# A given path can't lead out either, by itself or through a linked folder, and it has to be there.
+rm -rf "$work/survey"
+mkdir "$work/survey"
+ln -s .. "$work/survey/up"
+expect_path_refused ../r1.csv "recorder r1 needs a path"
+expect_path_refused "$work/r1.csv" "recorder r1 needs a path"
+expect_path_refused up/r1.csv denied
+expect_path_refused card1/r1.csv "recorder r1 is given this file, but it isn't there"
+
+## A million detections
 
 # 400 recorders, 60 m apart, run for three hours. In each block of four, a bird sings every four
 # seconds and all four hear it. Neighbouring blocks have different species, and one clock is only
@@ -114,7 +124,9 @@ done
 "$work/demo" "$work/cards" > "$work/from_cards"
 cmp "$work/out" "$work/from_cards"
 
-# Another recorder, out of range of those, has a stuck clock. Each of its rows is a doubtful bird
+## Stuck clocks
+
+# Another recorder, out of range of those 400, has a stuck clock. Each of its rows is a doubtful bird
 # that's older than all the others.
 echo "stuck,wood,-500,0,20" >> "$work/large/recorders.csv"
 awk 'BEGIN {
