@@ -1,8 +1,8 @@
 import ./tests/helpers/builders { recorder_at, usual, usual_birds, wren }
 import ./tests/helpers/descriptions { call_times }
 import ./tests/helpers/folders {
-  all_rows, detections_header, disk_with_survey, faint, give_files, loaded, loud, recorders_header,
-  refusal, rows_loaded,
+  all_rows, detections_header, disk_with_survey, faint, give_files, keep_only_a, loaded, loud,
+  recorders_header, refusal, rows_loaded,
 }
 
 with Fs, Disk, FileInfo, FileControl = disk_with_survey()
@@ -41,7 +41,7 @@ test "no row is dropped or changed for being repeated, early, doubtful or oddly 
 
 test "rows that are in a file twice double the calls and the birds" {
   rows = "WREN,1000,0.9\nWREN,9000,0.9\n"
-  give_files("", "", [("a.csv", detections_header + rows + rows), ("b.csv", detections_header)])
+  keep_only_a(detections_header + rows + rows)
   tallied = tally(loaded().detections, usual)
   expect tallied.merged.size == 4
   expect call_times(census(tallied, usual_birds).counted) == ["1000 9000", "1000 9000"]

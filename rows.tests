@@ -1,7 +1,7 @@
 import ./tests/helpers/builders { usual }
 import ./tests/helpers/folders {
-  all_rows, detections_header, disk_with_survey, give_files, loaded, loud, may_be_damaged,
-  recorders_header, refusal, rows_loaded, runs_past,
+  all_rows, detections_header, disk_with_survey, give_files, keep_only_a, loaded, loud,
+  may_be_damaged, recorders_header, refusal, rows_loaded, runs_past,
 }
 
 with Fs, Disk, FileInfo, FileControl = disk_with_survey()
@@ -174,7 +174,7 @@ test "a row that's cut short is refused" {
 }
 
 test "a file that's cut short in its last cell still loads" {
-  give_files("", "", [("a.csv", "{detections_header}WREN,1000,0."), ("b.csv", detections_header)])
+  keep_only_a("{detections_header}WREN,1000,0.")
   tallied = tally(loaded().detections, usual)
   expect tallied.merged.is_empty() and tallied.set_aside.map(d => d.confidence) == [0.0]
 }
@@ -244,7 +244,7 @@ test "a file is refused at its first zero, wherever zeros replace part of it" (
 test "a file that was saved as UTF-16 is refused for its zeros" {
   var bytes: List<u8> = [0xff, 0xfe]
   for byte in loud.bytes { bytes.put_le16(byte) }
-  Fs.write_file("survey/a.csv", bytes)
+  keep_only_a(bytes)
   expect refusal() == "a.csv: {may_be_damaged}, on line 1"
 }
 

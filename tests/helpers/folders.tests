@@ -42,6 +42,13 @@ pub fn give_files(a_cell: Str, b_cell: Str, files: [(Str, Str)]) {
   for (path, text) in files { Fs.write_file("survey/{path}", text) }
 }
 
+// Replaces the survey with one whose only recorder is a, which has this file.
+pub fn keep_only_a(file: [u8]) {
+  io.remove_tree("survey")
+  Fs.write_file("survey/recorders.csv", "{recorders_header}a,oak,0,0,10\n")
+  Fs.write_file("survey/a.csv", file)
+}
+
 pub fn loaded() -> Survey { load(grants.readable("survey")) }
 
 pub fn rows_loaded() -> List<Text> {
