@@ -11,7 +11,7 @@ import csv
 import grants
 import io
 
-part detections, matching, merging, counting
+part geometry, detections, matching, merging, counting
 part loading, ownership, rows, errors
 part rivalry, grouping, flock, territory, runs, searching, census
 part proofs/distance, proofs/merging, proofs/grouping

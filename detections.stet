@@ -29,11 +29,6 @@ pub type Confidence = F64 where 0.0 <= it <= 1.0, "has to be from 0 to 1"
 // The most that a clock may be wrong by, in either direction.
 pub type ClockErrorMs = Int where it >= 0, "can't be negative"
 
-// A place on a flat map, in metres from any origin that the whole survey shares.
-pub data Position { x: F64, y: F64 }
-
-pub Position is vector
-
 pub data Recorder { name: Name, site: Name, position: Position, clock_error_ms: ClockErrorMs }
   where position.x.is_finite() and position.y.is_finite()
 
@@ -44,28 +39,4 @@ pub data Detection {
   species: Name,
   time_ms: Int,
   confidence: Confidence,
-}
-
-// Returns the distance to the nearest millimetre, or none if that's too large for an Int. Without
-// the rounding, recorders at 28.3 and 128.3 would be slightly more than 100 m apart.
-fn distance_mm(from: Position, to: Position) -> Int? {
-  spec east_m = to.x - from.x
-  spec north_m = to.y - from.y
-
-  // Up to 10,000 km each way, it's within half a millimetre and a micrometre of the straight line.
-  claim if east_m.abs() <= 1e7 and north_m.abs() <= 1e7 {
-    result is some(mm)
-      and (F64(mm) / 1000.0 - (east_m * east_m + north_m * north_m).sqrt()).abs() <= 0.000501
-  }
-
-  // Recorders that are further apart than that are never taken to be near.
-  claim if east_m.abs() > 1e7 or north_m.abs() > 1e7 {
-    (result else Int.max_value()) >= 9_999_999_999
-  }
-
-  offset = (to - from) * 1000.0
-  length_mm = (offset.x * offset.x + offset.y * offset.y).sqrt()
-  proof scaling_keeps_length(east_m, north_m)
-  proof rounding_stays_close(length_mm)
-  length_mm.round().to_int(0, Int.max_value())
 }

@@ -2,7 +2,6 @@
 
 part of chorus
 
-pub type Metres = Decimal(3)
 pub type HearingRange = Metres where it >= 0
 pub type MetresPerSecond = Int where it > 0
 

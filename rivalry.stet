@@ -34,18 +34,6 @@ fn are_too_far_apart(a: Position, b: Position, settings: BirdSettings) -> Bool {
   distance > settings.territory_width_m.units
 }
 
-// The prover can't see that a float distance is the same both ways round, so this always measures
-// from the same end.
-fn separation_mm(a: Position, b: Position) -> Int? {
-  claim result == distance_mm(a, b) or result == distance_mm(b, a)
-
-  if a.key() <= b.key() { distance_mm(a, b) } else { distance_mm(b, a) }
-}
-
-type PositionKey = (u64, u64)
-
-fn Position.key(self) -> PositionKey { (@x.bits(), @y.bits()) }
-
 // Whether one bird can't have sung at both times, by one clock.
 fn are_too_close(a_ms: Int, b_ms: Int, settings: BirdSettings) -> Bool {
   (i128(a_ms) - b_ms).abs() < settings.song_gap_ms

@@ -83,8 +83,8 @@ proof fn span_is_greatest_at_an_end(low: F64, inside: F64, high: F64, other: F64
 
   require low.is_finite(), high.is_finite(), other.is_finite(), low <= inside <= high
 
-  claim (inside - other).abs() <= (greatest - 0.0).abs()
-  claim (other - inside).abs() <= (greatest - 0.0).abs()
+  claim (inside - other).abs() <= greatest.abs()
+  claim (other - inside).abs() <= greatest.abs()
 
   prove low - other <= inside - other <= high - other
   prove other - high <= other - inside <= other - low
@@ -95,8 +95,8 @@ proof fn span_is_least_at_an_end(low: F64, inside: F64, high: F64, other: F64) {
 
   require low.is_finite(), high.is_finite(), other.is_finite(), low <= inside <= high
 
-  claim (least - 0.0).abs() <= (inside - other).abs()
-  claim (least - 0.0).abs() <= (other - inside).abs()
+  claim least.abs() <= (inside - other).abs()
+  claim least.abs() <= (other - inside).abs()
 
   prove low - other <= inside - other <= high - other
   prove other - high <= other - inside <= other - low
