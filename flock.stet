@@ -29,7 +29,7 @@ fn Flock.put(edit self, at: Size, call: MergedDetection, index_in_tally: Size) {
   if at == @birds.size {
     @birds.push(Bird { calls: [call], started_at: index_in_tally })
     @first_posts.push(post)
-    @territories.push(Territory.new(post))
+    @territories.push(Square.new(post))
   } else {
     @birds[at].calls.push(call)
 

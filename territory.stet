@@ -3,34 +3,37 @@
 
 part of chorus
 
+// All of one bird's posts, which are in the outermost square of a tree.
+type Territory = Square
+
 // A square of the map. It keeps its first few posts, and hands any others on to its quarters.
-type Territory {
-  // This is around all of the posts, including those in `parts`.
+type Square {
+  // This is around all of the posts, including those in `quarters`.
   bounds: Area,
   posts: List<Position>,
-  parts: List<Territory> = [],
-  // Which quarter of a larger square it is. That only matters for speed.
-  quarter: Quarter = (false, false),
+  quarters: List<Square> = [],
+  // Where it lies in the square that it's a quarter of. That only matters for speed.
+  corner: Corner = (false, false),
 }
 
 // Whether it's east of the centre, and whether it's north of it.
-type Quarter = (Bool, Bool)
+type Corner = (Bool, Bool)
 
 const posts_per_square = 8
 
 // This limits the recursion. The smallest squares keep all of their posts.
 const most_splits = 32
 
-fn Territory.new(post: Position) -> Territory {
+fn Square.new(post: Position) -> Square {
   proved require post.is_finite()
   claim result.is_valid()
   claim every own: Position { result.has(own) == identical(own, post) }
 
-  Territory { bounds: Area.at(post), posts: [post] }
+  Square { bounds: Area.at(post), posts: [post] }
 }
 
 // The square reaches `reach_m` each way from `centre`. Those two only matter for speed.
-fn Territory.add(
+fn Square.add(
   edit self,
   post: Position,
   centre: Position,
@@ -45,15 +48,15 @@ fn Territory.add(
   @bounds = @bounds.including(post)
   if @posts.size < posts_per_square or splits == 0 { return @posts.push(post) }
 
-  quarter = (post.x > centre.x, post.y > centre.y)
-  at = @parts.find_where(part => part.quarter == quarter)
-    else return @parts.push(Territory { ..Territory.new(post), quarter })
-  toward = Position { x: if quarter.0 { 1.0 } else { -1.0 }, y: if quarter.1 { 1.0 } else { -1.0 } }
-  @parts[at].add(post, centre + toward * (reach_m / 2.0), reach_m / 2.0, splits - 1)
+  corner = (post.x > centre.x, post.y > centre.y)
+  at = @quarters.find_where(inner => inner.corner == corner)
+    else return @quarters.push(Square { ..Square.new(post), corner })
+  toward = Position { x: if corner.0 { 1.0 } else { -1.0 }, y: if corner.1 { 1.0 } else { -1.0 } }
+  @quarters[at].add(post, centre + toward * (reach_m / 2.0), reach_m / 2.0, splits - 1)
 }
 
 // Returns one of its posts that's too far from this one, if there is any.
-fn Territory.distant_post(self, post: Position, settings: BirdSettings) -> Position? {
+fn Square.distant_post(self, post: Position, settings: BirdSettings) -> Position? {
   proved require @is_valid(), post.is_finite()
   claim if result is some(own) { @has(own) and is_beyond_width(own, post, settings) }
   claim result is not none
@@ -61,21 +64,21 @@ fn Territory.distant_post(self, post: Position, settings: BirdSettings) -> Posit
 
   if @bounds.is_all_near(post, settings) { return none }
   if @posts.first_where(own => are_too_far_apart(own, post, settings)) is some(own) { return own }
-  for part in @parts {
-    if part.distant_post(post, settings) is some(own) { return own }
+  for inner in @quarters {
+    if inner.distant_post(post, settings) is some(own) { return own }
   }
 
   none
 }
 
-spec fn Territory.is_valid(self) -> Bool {
+spec fn Square.is_valid(self) -> Bool {
   @bounds.is_finite()
     and (every post: Position {
       if @has(post) { @bounds.has(post) }
     })
-    and every part in @parts { part.is_valid() }
+    and every inner in @quarters { inner.is_valid() }
 }
 
-spec fn Territory.has(self, post: Position) -> Bool {
-  (any own in @posts { identical(own, post) }) or any part in @parts { part.has(post) }
+spec fn Square.has(self, post: Position) -> Bool {
+  (any own in @posts { identical(own, post) }) or any inner in @quarters { inner.has(post) }
 }
