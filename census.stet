@@ -50,9 +50,7 @@ pub fn census(
   claim result.counts.values().sum() == result.counted.size
   claim result.counts.keys().strictly_sorted((a, b) => a < b)
   claim every _, birds in result.counts { birds >= 1 }
-  claim every key in result.counts.keys() {
-    not has_invisible_char(key.0) and not has_invisible_char(key.1)
-  }
+  claim every key in result.counts.keys() { is_all_visible(key) }
 
   // However calls are grouped, there are never more birds than calls, and a species that called is
   // never missing from both lists.
@@ -84,7 +82,8 @@ pub fn census(
     given_call_has_a_bird(counted + doubtful, call)
   }
 
-  Census { counts: count_birds(counted), counted, doubtful }
+  counts = count_in_order(counted.map(bird => count_key(bird.site(), bird.species())))
+  Census { counts, counted, doubtful }
 }
 
 fn has_enough_calls(bird: Bird, usual: BirdSettings, by_species: Map<Name, BirdSettings>) -> Bool {
@@ -93,27 +92,5 @@ fn has_enough_calls(bird: Bird, usual: BirdSettings, by_species: Map<Name, BirdS
 
 // Returns the number of counted birds of a species at a site, which is 0 if there are none.
 pub fn Census.count(self, site: Str, species: Str) -> Int {
-  @counts.get((copy site, copy species)) else 0
-}
-
-fn count_birds(birds: [Bird]) -> Map<(Text, Text), Int> {
-  claim every key: (Text, Text) {
-    (result.get(key) else 0)
-      == birds.count(bird => bird.site() == key.0 and bird.species() == key.1)
-  }
-
-  claim result.values().sum() == birds.size
-  claim result.keys().strictly_sorted((a, b) => a < b)
-  claim every _, count in result { count >= 1 }
-  claim every key in result.keys() {
-    not has_invisible_char(key.0) and not has_invisible_char(key.1)
-  }
-
-  keys: List<(Text, Text)> = birds.map(bird => (copy bird.site(), copy bird.species()))
-
-  prove every bird in birds {
-    not has_invisible_char(bird.site()) and not has_invisible_char(bird.species())
-  }
-
-  count_in_order(keys)
+  @counts.get(count_key(site, species)) else 0
 }

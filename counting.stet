@@ -1,4 +1,4 @@
-// Sets doubtful detections aside, merges the rest and counts the calls.
+// Sets aside the detections below the confidence floor, merges the rest and counts the calls.
 
 part of chorus
 
@@ -51,9 +51,7 @@ pub fn tally(detections: [Detection], settings: Settings) -> Tally {
   claim every _, calls in result.counts { calls >= 1 }
 
   // An invisible character never splits a count.
-  claim every key in result.counts.keys() {
-    not has_invisible_char(key.0) and not has_invisible_char(key.1)
-  }
+  claim every key in result.counts.keys() { is_all_visible(key) }
 
   // However calls are grouped, the total is never more than adding up the files would give, and a
   // species that was clearly heard is never missing from the counts.
@@ -81,67 +79,33 @@ pub fn tally(detections: [Detection], settings: Settings) -> Tally {
   }
 
   set_aside = detections.filter(d => d.confidence < settings.confidence_floor)
-  Tally { counts: count_calls(merged), merged, set_aside }
+  counts = count_in_order(merged.map(call => count_key(call.site(), call.species())))
+  Tally { counts, merged, set_aside }
 }
 
 // Returns the number of calls of a species at a site, which is 0 if there were none.
 pub fn Tally.count(self, site: Str, species: Str) -> Int {
-  @counts.get((copy site, copy species)) else 0
+  @counts.get(count_key(site, species)) else 0
 }
 
-// Returns the site that the call counts for, which is that of its most confident detection. A tie
-// goes to the earlier one, and then to the recorder whose name sorts first.
-pub fn MergedDetection.site(self) -> Str {
-  claim any best in @detections {
-    result == best.recorder.site and is_most_confident(best, self)
-  }
+// What calls and birds are counted by. The public fields spell it out, as callers see it.
+type SiteAndSpecies = (Text, Text)
 
-  @post().site
-}
+fn count_key(site: Str, species: Str) -> SiteAndSpecies { (copy site, copy species) }
 
-// Returns the recorder that gives the call its site.
-fn MergedDetection.post(self) -> read Recorder {
-  claim any best in @detections { result == best.recorder and is_most_confident(best, self) }
-
-  best = @detections.min_by(d => (-d.confidence, d.time_ms, d.recorder.name[..]))
-    else panic("a call has a detection")
-  best.recorder
-}
-
-fn count_calls(calls: [MergedDetection]) -> Map<(Text, Text), Int> {
-  claim every key: (Text, Text) {
-    (result.get(key) else 0)
-      == calls.count(call => call.site() == key.0 and call.species() == key.1)
-  }
-
-  claim result.values().sum() == calls.size
-  claim result.keys().strictly_sorted((a, b) => a < b)
-  claim every _, count in result { count >= 1 }
-  claim every key in result.keys() {
-    not has_invisible_char(key.0) and not has_invisible_char(key.1)
-  }
-
-  keys: List<(Text, Text)> = calls.map(call => (copy call.site(), copy call.species()))
-
-  prove every call in calls {
-    not has_invisible_char(call.site()) and not has_invisible_char(call.species())
-  }
-
-  count_in_order(keys)
-}
-
-// Returns how often each (site, species) occurs, in order of site and then of species.
-fn count_in_order(take keys: List<(Text, Text)>) -> Map<(Text, Text), Int> {
-  claim every key: (Text, Text) { (result.get(key) else 0) == (old keys).count(k => k == key) }
+// Returns how often each key occurs, in order of site and then of species.
+fn count_in_order(take keys: List<SiteAndSpecies>) -> Map<SiteAndSpecies, Int> {
+  proved require every key in keys { is_all_visible(key) }
+  claim every key: SiteAndSpecies { (result.get(key) else 0) == (old keys).count(k => k == key) }
   claim result.values().sum() == old keys.size
   claim result.keys().strictly_sorted((a, b) => a < b)
   claim every _, count in result { count >= 1 }
-  claim every key in result.keys() { (old keys).has(key) }
+  claim every key in result.keys() { (old keys).has(key) and is_all_visible(key) }
 
   keys.sort()
-  var counts = Map<(Text, Text), Int>()
+  var counts = Map<SiteAndSpecies, Int>()
   for done, next in keys {
-    invariant every key: (Text, Text) {
+    invariant every key: SiteAndSpecies {
       (counts.get(key) else 0) == keys[..done].count(k => k == key)
     }
 
@@ -156,10 +120,7 @@ fn count_in_order(take keys: List<(Text, Text)>) -> Map<(Text, Text), Int> {
   counts
 }
 
-pub spec fn is_most_confident(best: Detection, call: MergedDetection) -> Bool {
-  every other in call.detections {
-    other.confidence < best.confidence
-      or (other.confidence == best.confidence
-        and (best.time_ms, best.recorder.name) <= (other.time_ms, other.recorder.name))
-  }
+spec fn is_all_visible(key: SiteAndSpecies) -> Bool {
+  (site, species) = key
+  not has_invisible_char(site) and not has_invisible_char(species)
 }

@@ -91,23 +91,23 @@ fn group(
   }
 
   var birds = List<Bird>()
-  flocks = groupings.into_list()
-  for done, (_, grouping) in flocks {
+  finished = groupings.into_list()
+  for done, (_, grouping) in finished {
     invariant every call: MergedDetection {
       times_given(birds, call)
-        == flocks[..done].sum(flock => times_given(flock.1.flock.birds, call))
+        == finished[..done].sum(((_, earlier)) => times_given(earlier.flock.birds, call))
     }
 
     invariant every bird in birds {
       is_one_bird(bird, settings_for(bird.species(), usual, by_species))
     }
 
-    invariant birds.size == flocks[..done].sum(flock => flock.1.flock.birds.size)
+    invariant birds.size == finished[..done].sum(((_, earlier)) => earlier.flock.birds.size)
 
     // Adding a flock splits no bird, since none of the earlier birds is of its species.
     invariant has_no_split_bird(birds, usual, by_species)
     invariant every bird in birds {
-      every later in flocks[done..] { bird.species() != later.0 }
+      every (later_species, _) in finished[done..] { bird.species() != later_species }
     }
 
     birds.append(grouping.flock.birds)

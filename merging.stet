@@ -32,6 +32,25 @@ pub fn MergedDetection.time_ms(self) -> Int {
   earliest
 }
 
+// Returns the site that the call counts for, which is that of its most confident detection. A tie
+// goes to the earlier one, and then to the recorder whose name sorts first.
+pub fn MergedDetection.site(self) -> Str {
+  claim any best in @detections {
+    result == best.recorder.site and is_most_confident(best, self)
+  }
+
+  @post().site
+}
+
+// Returns the recorder that gives the call its site.
+fn MergedDetection.post(self) -> read Recorder {
+  claim any best in @detections { result == best.recorder and is_most_confident(best, self) }
+
+  best = @detections.min_by(d => (-d.confidence, d.time_ms, d.recorder.name[..]))
+    else panic("a call has a detection")
+  best.recorder
+}
+
 // Returns the calls in order of time, and then of species.
 fn merge(take detections: List<Detection>, settings: Settings) -> List<MergedDetection> {
   claim every detection: Detection {
@@ -171,6 +190,14 @@ pub spec fn is_one_call(call: MergedDetection, settings: Settings) -> Bool {
 pub spec fn is_true_to_its_detections(call: MergedDetection) -> Bool {
   every detection in call.detections {
     detection.species == call.species() and call.recorders().count_of(detection.recorder.name) == 1
+  }
+}
+
+pub spec fn is_most_confident(best: Detection, call: MergedDetection) -> Bool {
+  every other in call.detections {
+    other.confidence < best.confidence
+      or (other.confidence == best.confidence
+        and (best.time_ms, best.recorder.name) <= (other.time_ms, other.recorder.name))
   }
 }
 
