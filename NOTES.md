@@ -20,7 +20,6 @@
 - The distance between two recorders is rounded to the nearest millimetre, so that a grid whose spacing equals the hearing range is in range wherever its origin is.
 - If a call's most confident detections tie, its site is that of the earlier one, and then of the recorder whose name sorts first.
 - Calls with the same time and species are listed oldest first, and a call's detections are in the order in which they were taken.
-- Two identical rows in one file are two calls.
 - If a caller gives two recorders one name, and the order in README.md leaves two of their detections tied, those are taken by time, site and position. The recorders are one clock for the song gap, and one name among a bird's posts, but the territory width is still measured from where each of them stands.
 
 ### Loading
@@ -32,4 +31,8 @@
 - A CR by itself counts as a line break in a cell, but only an LF starts a new line in an error's line number.
 - A quote that no later quote in the file could close is reported as not closed, and not as running past the end of its line.
 - A zero byte is reported ahead of anything else that's wrong in its file. So a file that was saved as UTF-16 is said to be perhaps damaged.
-- A given file that isn't there is reported ahead of a file that no recorder uses, since one misspelled path causes both.
+- If several things are wrong with a survey, the first of these is reported:
+  1. A problem in recorders.csv, including a badly formed path or one that's given twice.
+  2. A given file that isn't there, or a second path to one file. A missing file comes ahead of an unused one, since one misspelled path causes both.
+  3. Any other problem with a file or its rows, taking the files in order of path.
+  4. A recorder that's left with no file.
