@@ -11,7 +11,19 @@ import csv
 import grants
 import io
 
-part geometry, detections, matching, merging, counting
+// What a survey is made of.
+part geometry, detections
+
+// From a folder to detections.
 part loading, ownership, rows, errors
-part rivalry, grouping, flock, territory, runs, searching, census
+
+// From detections to calls.
+part matching, merging, counting
+
+// From calls to birds.
+part rivalry, grouping, census
+
+// How a call's bird is found without trying every call so far.
+part flock, territory, searching, runs
+
 part proofs/distance, proofs/merging, proofs/grouping
