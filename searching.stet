@@ -57,7 +57,6 @@ fn Flock.oldest_without_rival(
   }
 
   loop {
-    invariant identical(search.flock, self) and identical(search.call, call)
     invariant search.is_valid() and store.is_true_of(self)
 
     edit distant = store.distant.get_or_insert(search.area.key(), [])
