@@ -126,8 +126,8 @@ cmp "$work/out" "$work/from_cards"
 
 ## Stuck clocks
 
-# Another recorder, out of range of those 400, has a stuck clock. Each of its rows is a doubtful bird
-# that's older than all the others.
+# Another recorder, out of range of those 400, has a stuck clock. Each of its rows is a doubtful
+# bird that's older than all the others.
 echo "stuck,wood,-500,0,20" >> "$work/large/recorders.csv"
 awk 'BEGIN {
   print "species,time_ms,confidence"
